@@ -1,0 +1,17 @@
+# Notes
+
+## Open questions
+- **Is the bare motor a train?** The spec says "up to three gear pairs". Here a train has one, two
+  or three, and the report adds a note if the motor by itself would do as well.
+- **How long are a moon, a pregnancy and a school term?** The spec doesn't say. Here they are the
+  mean synodic month (29.530589 days), 40 weeks and 13 weeks. Any other length can be typed.
+
+## Rules that must always hold
+1. No train that I could build from my box keeps better time than the one I'm shown.
+2. I'm never told to use more copies of a gear than I have.
+3. The quick screen never throws away a train that could win or tie.
+4. Numbers too large for the arithmetic are refused with a clear message, and never give a wrong
+   answer or a crash.
+5. The drift I'm shown is the drift of the train I'm shown, and it's only called exact if it is.
+6. The same box gives the same train, in whatever order I list it.
+7. A box of forty gears takes seconds at most.
