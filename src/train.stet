@@ -1,0 +1,93 @@
+// Gear trains, and the exact arithmetic that ranks them.
+//
+// A train's timing depends only on two products: the ornament turns once for every
+// (product of the driven gears' teeth) / (product of the drivers' teeth) turns of the motor.
+must not panic
+
+pub const max_pairs = 3
+
+// The largest number whose cube fits in a u32, which is what a vector lane multiplies.
+pub const max_teeth = 1625
+
+pub type Teeth = u16 where 1 <= it <= max_teeth
+pub type Product = u32 where it >= 1
+pub type Turns = Int where it >= 1
+
+// The wanted ratio: the motor should make `motor` turns while the ornament makes `ornament`.
+pub data Ratio { motor: Turns, ornament: Turns }
+
+// All the drivers of a train, or all its driven gears. Unused slots hold 1, which leaves the
+// product alone.
+pub type Side { slots: [Teeth; max_pairs], pub readonly size: SideSize }
+  claim every i in Int(@size)..max_pairs { @slots[i] == 1 }
+
+type SideSize = u8 where it <= max_pairs
+
+pub fn Side.empty() -> Side { Side { slots: [1; max_pairs], size: 0 } }
+
+pub fn Side.gears(self) -> [Teeth] { @slots[..@size] }
+
+pub fn Side.plus(self, gear: Teeth) -> Side {
+  require @size < max_pairs
+  claim result.gears() == @gears() + [gear]
+
+  var slots = @slots
+  slots[@size] = gear
+  Side { slots, size: @size + 1 }
+}
+
+spec fn product_of(gears: [Teeth]) -> Int {
+  if gears.size == 0 { 1 } else { product_of(gears[..gears.size - 1]) * gears[gears.size - 1] }
+}
+
+pub fn Side.product(self) -> Product {
+  claim result == product_of(@gears())
+
+  u32(@slots[0]) * @slots[1] * @slots[2]
+}
+
+// Each driver turns the driven gear at the same position.
+pub data Train { drivers: Side, driven: Side }
+
+// A train's timing error is `Gap / (drivers' product * wanted.ornament)` turns of the motor. A Gap
+// times a Product still fits in an i128.
+pub type Gap = i128 where 0 <= it < 1 << 95
+
+pub spec fn exact_gap(wanted: Ratio, drivers: Int, driven: Int) -> Int {
+  (driven * wanted.ornament - drivers * wanted.motor).abs()
+}
+
+// Cross-multiplies a train's ratio with the wanted one.
+pub fn Ratio.gap(self, drivers: Product, driven: Product) -> Gap {
+  claim result == exact_gap(self, drivers, driven)
+
+  (i128(driven) * @ornament - i128(drivers) * @motor).abs()
+}
+
+// Compares two timing errors as fractions, with no limit on the size of the numbers.
+pub spec fn is_closer(a: Train, b: Train, wanted: Ratio) -> Bool {
+  a_drivers = product_of(a.drivers.gears())
+  b_drivers = product_of(b.drivers.gears())
+  exact_gap(wanted, a_drivers, product_of(a.driven.gears())) * b_drivers
+    < exact_gap(wanted, b_drivers, product_of(b.driven.gears())) * a_drivers
+}
+
+// Returns whether this train should win over the other. The smaller timing error always does.
+pub fn Train.beats(self, other: Train, wanted: Ratio) -> Bool {
+  claim if is_closer(self, other, wanted) { result }
+  claim if is_closer(other, self, wanted) { not result }
+
+  own = wanted.gap(@drivers.product(), @driven.product()) * other.drivers.product()
+  others = wanted.gap(other.drivers.product(), other.driven.product()) * @drivers.product()
+  if own != others { own < others } else { @wins_tie(other) }
+}
+
+// No two different trains are level here, so the order of the search can't affect the winner.
+fn Train.wins_tie(self, other: Train) -> Bool {
+  (@drivers.size, @total_teeth(), @drivers.gears(), @driven.gears())
+    < (other.drivers.size, other.total_teeth(), other.drivers.gears(), other.driven.gears())
+}
+
+fn Train.total_teeth(self) -> Int { @drivers.total_teeth() + @driven.total_teeth() }
+
+fn Side.total_teeth(self) -> Int { Int(@slots[0]) + @slots[1] + @slots[2] - (max_pairs - @size) }
