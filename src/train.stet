@@ -36,7 +36,9 @@ pub fn Side.plus(self, gear: Teeth) -> Side {
   Side { slots, size: @size + 1 }
 }
 
-spec fn product_of(gears: [Teeth]) -> Int {
+pub fn Side.copies_of(self, size: Teeth) -> Int { @gears().count(gear => gear == size) }
+
+pub spec fn product_of(gears: [Teeth]) -> Int {
   if gears.size == 0 { 1 } else { product_of(gears[..gears.size - 1]) * gears[gears.size - 1] }
 }
 
@@ -48,6 +50,10 @@ pub fn Side.product(self) -> Product {
 
 // Each driver turns the driven gear at the same position.
 pub data Train { drivers: Side, driven: Side }
+
+pub fn Train.copies_of(self, size: Teeth) -> Int {
+  @drivers.copies_of(size) + @driven.copies_of(size)
+}
 
 // A train's timing error is `Gap / (drivers' product * wanted.ornament)` turns of the motor. A Gap
 // times a Product still fits in an i128.

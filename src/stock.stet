@@ -1,0 +1,56 @@
+// The gears in the scrap box, and what can be built from them.
+must only panic explicitly
+
+import ./train { Side, Teeth, Train, max_pairs, max_teeth }
+
+// How many gears the box has of each size, indexed by their teeth.
+pub type Stock { pub readonly copies: List<Size> }
+  claim @copies.size == max_teeth + 1
+
+pub fn Stock.new(gears: [Teeth]) -> Stock {
+  claim every size: Teeth { result.copies[size] == gears.count(gear => gear == size) }
+
+  var copies = List.filled(max_teeth + 1, Size(0))
+  for at, counted in gears {
+    invariant copies.size == max_teeth + 1
+    invariant every size: Teeth { copies[size] == gears[..at].count(gear => gear == size) }
+
+    copies[counted] += 1
+  }
+
+  Stock { copies }
+}
+
+pub fn Stock.can_build(self, train: Train) -> Bool {
+  claim result == every size: Teeth { train.copies_of(size) <= @copies[size] }
+
+  train.drivers.gears().all(size => train.copies_of(size) <= @copies[size])
+    and train.driven.gears().all(size => train.copies_of(size) <= @copies[size])
+}
+
+// Returns each way to add one gear to one of these sides, smallest product first. A side's gears
+// stay in rising order, so that no choice of gears comes up twice.
+pub fn Stock.longer_sides(self, sides: [Side]) -> List<Side> {
+  require every side in sides { side.size < max_pairs }
+
+  sizes = @sizes()
+  var longer = List<Side>()
+  for side in sides {
+    largest = side.gears().last() else 1
+    for size in sizes[sizes.partition_point(size => size < largest)..] {
+      if side.copies_of(size) < @copies[size] { longer.push(side.plus(size)) }
+    }
+  }
+
+  longer.sort_by_int(side => side.product())
+  longer
+}
+
+fn Stock.sizes(self) -> List<Teeth> {
+  var sizes = List<Teeth>()
+  for size in 1..=max_teeth {
+    if @copies[size] > 0 { sizes.push(Teeth(size)) }
+  }
+
+  sizes
+}

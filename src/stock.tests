@@ -1,0 +1,24 @@
+import ./helpers { train_of }
+
+test "a train can't use more copies than the box has, counting both of its sides" {
+  stock = Stock([20, 30, 20, 40])
+  expect stock.can_build(train_of([20], [20]))
+  expect stock.can_build(train_of([20, 20], [30, 40]))
+  expect not stock.can_build(train_of([30], [30]))
+  expect not stock.can_build(train_of([20, 20], [20, 40]))
+  expect not stock.can_build(train_of([20], [50]))
+}
+
+fn sides_of(gears: [Teeth], size: Int) -> List<List<Teeth>> {
+  var sides: List<Side> = [Side.empty()]
+  for _ in 0..size { sides = Stock(gears).longer_sides(sides) }
+  sides.map(side => copy side.gears())
+}
+
+test "each choice of gears comes up once, in order of product" {
+  gears: List<Teeth> = [9, 2, 1625, 2, 1]
+  expect sides_of(gears, 1) == [[1], [2], [9], [1625]]
+  expect sides_of(gears, 2) == [[1, 2], [2, 2], [1, 9], [2, 9], [1, 1625], [2, 1625], [9, 1625]]
+  expect sides_of([7, 7, 7, 7, 3], 3) == [[3, 7, 7], [7, 7, 7]]
+  expect sides_of([7, 8], 3).is_empty()
+}
