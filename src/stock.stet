@@ -31,7 +31,10 @@ pub fn Stock.can_build(self, train: Train) -> Bool {
 // Returns each way to add one gear to one of these sides, smallest product first. A side's gears
 // stay in rising order, so that no choice of gears comes up twice.
 pub fn Stock.longer_sides(self, sides: [Side]) -> List<Side> {
-  require every side in sides { side.size < max_pairs }
+  proved require every side in sides { side.size < max_pairs }
+  claim every size in 0..max_pairs {
+    if sides.all(side => side.size == size) { result.all(side => side.size == size + 1) }
+  }
 
   sizes = @sizes()
   var longer = List<Side>()

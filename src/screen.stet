@@ -1,0 +1,108 @@
+// The quick screen, which rules out a block of trains at once.
+//
+// A train can only win if its ratio lies within the leader's error of the wanted ratio. Both ends
+// of that band are rounded outward to fractions of u32s, so that a vector lane can cross-multiply
+// them with a train's products. The rounding only ever lets extra trains through.
+must not panic
+
+import masks
+import ./train { Product, Ratio, exact_gap }
+
+pub const block_size = 16
+
+data Fraction { over: u32, under: u32 }
+
+// A numerator or a denominator of one end of the band, before it's rounded.
+type Wide = i128 where 0 <= it < 1 << 96
+
+fn round_down(over: Wide, under: Wide) -> Fraction {
+  claim result.over * under <= over * result.under
+
+  step = max(over, under) / u32.max_value() + 1
+  Fraction { over: u32(over / step), under: u32((under + step - 1) / step) }
+}
+
+inline fn is_below(over: u32, under: u32, limit: Fraction) -> Bool {
+  u64(over) * limit.under < u64(under) * limit.over
+}
+
+// A train's ratio is driven / drivers, and its speed is drivers / driven.
+pub type Band { least_ratio: Fraction, least_speed: Fraction }
+
+// The band to use until there's a leader.
+pub fn Band.everything() -> Band {
+  claim every drivers: Product, driven: Product { result.admits(drivers, driven) }
+
+  zero = Fraction { over: 0, under: 1 }
+  Band { least_ratio: zero, least_speed: zero }
+}
+
+// The band for a leader with these products.
+pub fn Band.around(wanted: Ratio, leader_drivers: Product, leader_driven: Product) -> Band {
+  // It admits every train that keeps time at least as well as the leader.
+  claim every drivers: Product, driven: Product {
+    if exact_gap(wanted, drivers, driven) * leader_drivers
+        <= exact_gap(wanted, leader_drivers, leader_driven) * drivers {
+      result.admits(drivers, driven)
+    }
+  }
+
+  gap = wanted.gap(leader_drivers, leader_driven)
+  center = i128(leader_drivers) * wanted.motor
+  under = i128(leader_drivers) * wanted.ornament
+  low = max(center - gap, 0)
+  high = center + gap
+  band = Band { least_ratio: round_down(low, under), least_speed: round_down(under, high) }
+
+  // Such a train lies between low / under and high / under, and so between their rounded forms.
+  prove every drivers: Product, driven: Product {
+    if exact_gap(wanted, drivers, driven) * leader_drivers <= gap * drivers {
+      band.admits(drivers, driven)
+    }
+  } by {
+    if exact_gap(wanted, drivers, driven) * leader_drivers <= gap * drivers {
+      prove low * drivers <= driven * under
+      prove under * driven <= drivers * high
+      order_is_transitive(
+        band.least_ratio.over, band.least_ratio.under, low, under, driven, drivers,
+      )
+      order_is_transitive(
+        band.least_speed.over, band.least_speed.under, under, high, drivers, driven,
+      )
+    }
+  }
+
+  band
+}
+
+// If a / b <= c / d and c / d <= e / f, then a / b <= e / f.
+proof fn order_is_transitive(a: Int, b: Int, c: Int, d: Int, e: Int, f: Int) {
+  require b >= 0, d > 0, f >= 0, a * d <= c * b, c * f <= e * d
+  claim a * f <= e * b
+
+  mul_monotonic(a * d, c * b, f)
+  mul_monotonic(c * f, e * d, b)
+}
+
+spec fn Band.admits(self, drivers: Product, driven: Product) -> Bool {
+  not is_below(driven, drivers, @least_ratio) and not is_below(drivers, driven, @least_speed)
+}
+
+// Each mask has a bit for each train of a block.
+pub data Verdicts { too_fast: u16, too_slow: u16 }
+
+pub inline fn Verdicts.promising(self) -> u16 { ~(@too_fast | @too_slow) }
+
+// Screens the trains that pair these drivers with each of a block of driven sides. This becomes
+// vector code where it's inlined into a `simd fn`.
+pub inline fn Band.screen(self, drivers: Product, block: [Product]) -> Verdicts {
+  require block.size == block_size
+  claim every lane in 0..block_size {
+    has_bit(result.promising(), lane) == @admits(drivers, block[lane])
+  }
+
+  Verdicts {
+    too_fast: masks.bitmask_x16(lane => is_below(block[lane], drivers, @least_ratio)),
+    too_slow: masks.bitmask_x16(lane => is_below(drivers, block[lane], @least_speed)),
+  }
+}
