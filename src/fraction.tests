@@ -1,0 +1,14 @@
+test "arithmetic is exact, and gives lowest terms" {
+  expect Fraction(1, 6).plus(Fraction(1, 3)) == Fraction(1, 2)
+  expect Fraction(1, 6).minus(Fraction(2, 3)) == Fraction(-1, 2)
+  expect Fraction(1, 6).minus(Fraction(2, 12)) == Fraction(0)
+  expect Fraction(2, 3).times(Fraction(9, 4)) == Fraction(3, 2)
+  expect Fraction(2, 3).divided_by(Fraction(4, 9)) == Fraction(3, 2)
+}
+
+test "decimals are read exactly" {
+  expect Fraction.from_decimal("0.1") == Fraction(1, 10)
+  expect Fraction.from_decimal(".50") == Fraction(1, 2)
+  expect Fraction.from_decimal("007") == Fraction(7)
+  expect Fraction.from_decimal(each("", ".", "1.2.3", "-1", "+1", "1e3", "1 ")) is none
+}
