@@ -30,7 +30,7 @@ pub fn Fraction.from_decimal(text: Str) -> Fraction? {
   reduced(try Integer.parse_decimal(digits, digits.size), power_of_ten(places.size))
 }
 
-fn power_of_ten(exponent: Size) -> Integer { Integer.from_int(10).pow(exponent) }
+pub fn power_of_ten(exponent: Size) -> Integer { Integer.from_int(10).pow(exponent) }
 
 pub fn Fraction.sign(self) -> Int { @over.sign() }
 
@@ -51,4 +51,17 @@ pub fn Fraction.times(self, other: Fraction) -> Fraction {
 // The divisor has to be positive.
 pub fn Fraction.divided_by(self, divisor: Fraction) -> Fraction {
   reduced(@over.mul(divisor.under), @under.mul(divisor.over))
+}
+
+// Rounds to three decimal places, or to three significant digits if that takes more, so that only
+// zero rounds to zero. Returns the digits and how many of them are after the point.
+pub fn Fraction.rounded(self) -> (Integer, Size) {
+  var places: Size = 3, scaled = @over.mul_int(1000)
+  least = @under.mul_int(100)
+  while not scaled.is_zero() and scaled.abs().compare(least) < 0 {
+    scaled = scaled.mul_int(10)
+    places += 1
+  }
+
+  (quotient(scaled, @under), places)
 }

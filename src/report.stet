@@ -1,0 +1,72 @@
+// Describes a train and its drift.
+must only panic explicitly
+
+import big { Integer }
+import ./fraction { Fraction, power_of_ten }
+import ./train { Train }
+
+// `motor` and `wanted` are the seconds that a turn of the motor takes and of the ornament should.
+pub fn describe(train: Train, motor: Fraction, wanted: Fraction) -> Text {
+  ratio = Fraction(train.driven.product(), train.drivers.product())
+  actual = motor.times(ratio)
+  drift = actual.minus(wanted)
+
+  var report = pair_lines(train)
+  report.add("Ratio   {ratio.over}:{ratio.under} (motor turns to ornament turns)\n")
+  report.add("Wanted  {time_text(wanted)} per turn\n")
+  report.add("Actual  {time_text(actual)} per turn\n")
+  report.add("Drift   {drift_text(drift, wanted)}\n")
+  if motor.minus(wanted).abs().minus(drift.abs()).sign() <= 0 {
+    report.add("Note    the motor alone, with no gears, does at least as well\n")
+  }
+
+  report
+}
+
+fn pair_lines(train: Train) -> Text {
+  var lines = ""
+  for index, driver in train.drivers.gears() {
+    driven = train.driven.gears().get(index) else panic("each driver has a driven gear")
+    from = if index == 0 { "the motor" } else { "shaft {index}" }
+    to = if index + 1 == train.drivers.size { "the ornament" } else { "shaft {index + 1}" }
+    lines.add(
+      "Pair {index + 1}  {driver}-tooth gear on {from} drives {driven}-tooth gear on {to}\n"
+    )
+  }
+
+  lines
+}
+
+fn drift_text(drift: Fraction, wanted: Fraction) -> Text {
+  if drift.sign() == 0 { return "none, the train is exact" }
+  direction = if drift.sign() > 0 { "slow" } else { "fast" }
+  (percent, places) = drift.abs().times(Fraction(100)).divided_by(wanted).rounded()
+  "{time_text(drift.abs())} {direction} per turn ({decimal_text(percent, places)}%)"
+}
+
+const larger_units: List<(Text, Int)> = [("d", 86_400), ("h", 3600), ("m", 60)]
+
+// Writes a positive time as in "29d 12h 44m 2.89s". It's rounded before it's split up, so that
+// 59.9999 seconds become "1m" and not "60s".
+fn time_text(seconds: Fraction) -> Text {
+  (digits, places) = seconds.rounded()
+  var parts = List<Text>(), left = digits
+  for (name, length) in larger_units {
+    split = left.div_rem_floor(power_of_ten(places).mul_int(length))
+      else panic("a unit's length is positive")
+    if not split.quotient.is_zero() { parts.push("{split.quotient}{name}") }
+    left = split.remainder
+  }
+
+  if not left.is_zero() { parts.push("{decimal_text(left, places)}s") }
+  parts.join(" ")
+}
+
+// Writes digits / 10^places, without trailing zeros.
+fn decimal_text(digits: Integer, places: Size) -> Text {
+  split = digits.div_rem_floor(power_of_ten(places)) else panic("a power of ten is positive")
+  if split.remainder.is_zero() { return "{split.quotient}" }
+  var after_point = split.remainder.decimal().pad_start(places, '0')
+  while after_point.ends_with("0") { _ = after_point.pop() }
+  "{split.quotient}.{after_point}"
+}
