@@ -9,7 +9,10 @@ import ./train { Product, Ratio, Side, Teeth, Train, max_pairs }
 // Returns none if the box has too few gears for one pair.
 pub fn best_train(gears: [Teeth], wanted: Ratio) -> Train? {
   claim if result is some(found) {
-    every size: Teeth { found.copies_of(size) <= gears.count(gear => gear == size) }
+    every size: Teeth {
+      (found.drivers.gears() + found.driven.gears()).count(gear => gear == size)
+        <= gears.count(gear => gear == size)
+    }
   }
 
   stock = Stock(gears)
