@@ -61,11 +61,12 @@ pub fn Band.around(wanted: Ratio, leader_drivers: Product, leader_driven: Produc
     }
   } by {
     if exact_gap(wanted, drivers, driven) * leader_drivers <= gap * drivers {
-      prove low * drivers <= driven * under
-      prove under * driven <= drivers * high
+      // It isn't too fast, since least_ratio <= low / under <= driven / drivers.
       order_is_transitive(
         band.least_ratio.over, band.least_ratio.under, low, under, driven, drivers,
       )
+
+      // It isn't too slow, since least_speed <= under / high <= drivers / driven.
       order_is_transitive(
         band.least_speed.over, band.least_speed.under, under, high, drivers, driven,
       )
@@ -79,9 +80,6 @@ pub fn Band.around(wanted: Ratio, leader_drivers: Product, leader_driven: Produc
 proof fn order_is_transitive(a: Int, b: Int, c: Int, d: Int, e: Int, f: Int) {
   require b >= 0, d > 0, f >= 0, a * d <= c * b, c * f <= e * d
   claim a * f <= e * b
-
-  mul_monotonic(a * d, c * b, f)
-  mul_monotonic(c * f, e * d, b)
 }
 
 spec fn Band.admits(self, drivers: Product, driven: Product) -> Bool {

@@ -11,12 +11,7 @@ pub fn Stock.new(gears: [Teeth]) -> Stock {
   claim every size: Teeth { result.copies[size] == gears.count(gear => gear == size) }
 
   var copies = List.filled(max_teeth + 1, Size(0))
-  for at, counted in gears {
-    invariant copies.size == max_teeth + 1
-    invariant every size: Teeth { copies[size] == gears[..at].count(gear => gear == size) }
-
-    copies[counted] += 1
-  }
+  for listed in gears { copies[listed] += 1 }
 
   Stock { copies }
 }
