@@ -15,3 +15,12 @@
 5. The drift I'm shown is the drift of the train I'm shown, and it's only called exact if it is.
 6. The same box gives the same train, in whatever order I list it.
 7. A box of forty gears takes seconds at most.
+
+## Other rules
+- The smallest driver is paired with the smallest driven gear, and so on upward. Any other pairing
+  of the same gears keeps the same time.
+- A box with fewer than two gears is refused. A period that's out of the box's reach isn't: it gets
+  the closest train, with its large drift.
+- Units can be in either case, and spelled out, as in `12 Hours`. `m` means minutes, and a number
+  with no unit is refused.
+- If the report can't be written, the exit code is 3.
