@@ -1,0 +1,13 @@
+import ./helpers { train_of }
+
+test "a train only takes the lead if it's better and can be built" {
+  var contest = Contest(Stock([10, 19, 20, 25]), Ratio { motor: 2, ornament: 1 })
+  expect contest.enter(train_of([10], [19]))
+  expect not contest.enter(train_of([10], [25]))
+  expect not contest.enter(train_of([20], [40]))
+  expect contest.leader == train_of([10], [19])
+  expect not contest.has_exact_leader()
+
+  expect contest.enter(train_of([10], [20]))
+  expect contest.has_exact_leader()
+}
