@@ -1,11 +1,23 @@
+import sim
 import ./train { Side, Teeth, Train }
 
-fn side_of(gears: [Teeth]) -> Side {
-  var side = Side.empty()
-  for gear in gears { side = side.plus(gear) }
-  side
+pub fn train_of(drivers: [Teeth], driven: [Teeth]) -> Train {
+  Train { drivers: Side.of(drivers), driven: Side.of(driven) }
 }
 
-pub fn train_of(drivers: [Teeth], driven: [Teeth]) -> Train {
-  Train { drivers: side_of(drivers), driven: side_of(driven) }
+pub type BoxSize = Int where 0 <= it <= 9
+
+// Small sizes make copies and ties common, and large ones strain the arithmetic.
+pub table Sizes | smallest: Int | largest: Int {
+  tiny          | 1             | 6
+  usual         | 8             | 120
+  huge          | 1615          | 1625
+  all_sizes     | 1             | 1625
+}
+
+pub fn any_box(size: Size, kinds: (Sizes, Sizes)) -> List<Teeth> {
+  List.filled_by(size, _ => {
+    kind = sim.one_of([kinds.0, kinds.1])
+    Teeth(kind.smallest + Sim.below(kind.largest - kind.smallest + 1))
+  })
 }

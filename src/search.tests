@@ -1,6 +1,6 @@
 import big { Integer }
 import sim
-import ./helpers { train_of }
+import ./helpers { BoxSize, Sizes, any_box, train_of }
 
 // The model tries every way to pick gears out of the box one by one, with unbounded fractions.
 data Answer { drivers: List<Int>, driven: List<Int> }
@@ -66,23 +66,6 @@ fn expect_plain_answer(gears: [Teeth], wanted: Ratio) {
   })
 
   expect found == plain_search(gears, wanted)
-}
-
-type BoxSize = Int where 0 <= it <= 9
-
-// Small sizes make copies and ties common, and large ones strain the arithmetic.
-table Sizes | smallest: Int | largest: Int {
-  tiny      | 1             | 6
-  usual     | 8             | 120
-  huge      | 1615          | 1625
-  all_sizes | 1             | 1625
-}
-
-fn any_box(size: BoxSize, kinds: (Sizes, Sizes)) -> List<Teeth> {
-  List.filled_by(size, _ => {
-    kind = sim.one_of([kinds.0, kinds.1])
-    Teeth(kind.smallest + Sim.below(kind.largest - kind.smallest + 1))
-  })
 }
 
 test "any ratio gets the plain search's train" (

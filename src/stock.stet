@@ -23,6 +23,10 @@ pub fn Stock.can_build(self, train: Train) -> Bool {
     and train.driven.gears().all(size => train.copies_of(size) <= @copies[size])
 }
 
+pub fn Stock.has(self, side: Side) -> Bool {
+  side.gears().all(size => side.copies_of(size) <= @copies[size])
+}
+
 // Returns each way to add one gear to one of these sides, smallest product first. A side's gears
 // stay in rising order, so that no choice of gears comes up twice.
 pub fn Stock.longer_sides(self, sides: [Side]) -> List<Side> {
@@ -44,7 +48,8 @@ pub fn Stock.longer_sides(self, sides: [Side]) -> List<Side> {
   longer
 }
 
-fn Stock.sizes(self) -> List<Teeth> {
+// Returns each size once, smallest first.
+pub fn Stock.sizes(self) -> List<Teeth> {
   var sizes = List<Teeth>()
   for size in 1..=max_teeth {
     if @copies[size] > 0 { sizes.push(Teeth(size)) }

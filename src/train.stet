@@ -10,6 +10,7 @@ pub const max_pairs = 3
 pub const max_teeth = 1625
 
 pub type Teeth = u16 where 1 <= it <= max_teeth
+pub type Pairs = Int where 1 <= it <= max_pairs
 pub type Product = u32 where it >= 1
 pub type Turns = Int where it >= 1
 
@@ -24,6 +25,14 @@ pub type Side { slots: [Teeth; max_pairs], pub readonly size: SideSize }
 type SideSize = u8 where it <= max_pairs
 
 pub fn Side.empty() -> Side { Side { slots: [1; max_pairs], size: 0 } }
+
+pub inline fn Side.of(gears: [Teeth]) -> Side {
+  require gears.size <= max_pairs
+
+  var slots: [Teeth; max_pairs] = [1; max_pairs]
+  for at, gear in gears { slots[at] = gear }
+  Side { slots, size: SideSize(gears.size) }
+}
 
 pub fn Side.gears(self) -> [Teeth] { @slots[..@size] }
 
