@@ -1,0 +1,93 @@
+// The screen that rules out a side together with every train that it could be part of.
+//
+// Call a train's side with the smaller product its small side, and the other its large side. The
+// train can only win if large / small lies between two bounds, which a good leader brings so close
+// that there's seldom a whole number between small * low and small * high. Cross-multiplying shows
+// that: with a denominator of 2^32, the large product only affects the bits above the 32nd, so one
+// multiplication in a 32-bit lane stands for every large product at once.
+must not panic
+
+import masks
+import ./factors { Window }
+import ./train { Product, Ratio, Teeth }
+
+pub const block_size = 64
+
+// A ratio of two products, in units of 2^-60. No such ratio is as much as 2^32.
+const point = 60
+const most: i128 = 1 << (point + 32)
+type Fixed = i128 where 0 <= it <= most
+
+// A numerator or a denominator, before it's rounded.
+type Wide = i128 where 0 <= it < 1 << 96
+
+fn round_down(over: Wide, under: Wide) -> Fixed {
+  if under == 0 or over / under >= 1 << 32 { return most }
+
+  // This is long division, as over * 2^60 may not fit in an i128.
+  left = (over % under) << 30
+  ((over / under) << 60) + ((left / under) << 30) + ((left % under) << 30) / under
+}
+
+fn round_up(over: Wide, under: Wide) -> Fixed { min(round_down(over, under) + 1, most) }
+
+// The small side is the drivers if the ornament should turn no faster than the motor.
+pub fn drivers_are_small(wanted: Ratio) -> Bool { wanted.motor >= wanted.ornament }
+
+// The wanted value of large / small, and the bounds on it for a train that could win or tie.
+pub type Aim { low: Fixed, center: Fixed, high: Fixed }
+
+// The aim to use until there's a leader.
+pub fn Aim.everything(wanted: Ratio) -> Aim {
+  center = round_down(max(wanted.motor, wanted.ornament), min(wanted.motor, wanted.ornament))
+  Aim { low: 0, center, high: most }
+}
+
+// Returns the aim for a leader with these products.
+pub fn Aim.around(self, wanted: Ratio, leader_drivers: Product, leader_driven: Product) -> Aim {
+  gap = wanted.gap(leader_drivers, leader_driven)
+  middle = i128(leader_drivers) * wanted.motor
+  under = i128(leader_drivers) * wanted.ornament
+  (fastest, slowest) = (max(middle - gap, 0), middle + gap)
+  if drivers_are_small(wanted) {
+    Aim { ..self, low: round_down(fastest, under), high: round_up(slowest, under) }
+  } else {
+    Aim { ..self, low: round_down(under, slowest), high: round_up(under, fastest) }
+  }
+}
+
+// Returns the large products, up to a limit, that could win or tie with this small one.
+pub inline fn Aim.window(self, small: Product, most_large: Product) -> Window {
+  low = (small * @low + ((1 << point) - 1)) >> point
+  high = min((small * @high) >> point, most_large)
+  if low > high { Window { low: 1, high: 0 } } else { Window { low: u32(low), high: u32(high) } }
+}
+
+// Returns about the large product that would keep perfect time with this small one.
+pub fn Aim.ideal(self, small: Product) -> Int { Int((small * @center) >> point) }
+
+// No small product above this can win or tie, if no large one is above `most_large`.
+pub fn Aim.most_small(self, most_large: Product) -> u32 {
+  if @low == 0 { return u32.max_value() }
+  u32(min((i128(most_large) << point) / @low, u32.max_value()))
+}
+
+// The bounds times one gear's teeth, in units of 2^-32: the upper one's fractional part, and how
+// far apart they are.
+pub type Row { step: u32, spread: u32 }
+
+pub inline fn Aim.row(self, gear: Teeth) -> Row {
+  low = (gear * @low) >> (point - 32)
+  high = ((gear * @high) >> (point - 32)) + 1
+  Row { step: u32.wrap(high), spread: u32(min((high - low).abs(), u32.max_value())) }
+}
+
+// Screens the small sides that have this row's gear, and whose other gears have these products.
+// Returns a bit for each that's promising, which only counts if its product is at most `most_rest`.
+// This becomes vector code where it's inlined into a `simd fn`.
+pub inline fn Row.screen(self, rests: [u32], most_rest: u32) -> u64 {
+  require rests.size == block_size
+
+  tolerance = u32(min(u64(@spread) * most_rest, u32.max_value()))
+  masks.bitmask_x64(lane => rests[lane] *% @step <= tolerance)
+}
