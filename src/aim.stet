@@ -63,8 +63,10 @@ pub inline fn Aim.window(self, small: Product, most_large: Product) -> Window {
   if low > high { Window { low: 1, high: 0 } } else { Window { low: u32(low), high: u32(high) } }
 }
 
-// Returns about the large product that would keep perfect time with this small one.
-pub fn Aim.ideal(self, small: Product) -> Int { Int((small * @center) >> point) }
+// Returns about the number in the window that would keep the best time with this small product.
+pub fn Aim.ideal(self, small: Product, window: Window) -> u32 {
+  u32(min(max((small * @center) >> point, window.low), window.high))
+}
 
 // No small product above this can win or tie, if no large one is above `most_large`.
 pub fn Aim.most_small(self, most_large: Product) -> u32 {

@@ -12,7 +12,7 @@ test "the window has the products within the leader's error, ties included" {
   aim = aim_for(Ratio { motor: 2, ornament: 1 }, 100, 202)
   expect aim.window(100, no_limit) == Window { low: 198, high: 202 }
   expect aim.window(100, 199) == Window { low: 198, high: 199 }
-  expect aim.ideal(100) == 200
+  expect aim.ideal(100, Window { low: 198, high: 202 }) == 200
   expect aim.most_small(198) == 100
 }
 

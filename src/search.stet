@@ -2,6 +2,7 @@
 must only panic explicitly
 
 import ./contest { Contest }
+import ./sieve { sieve }
 import ./stock { Stock }
 import ./sweep { sweep }
 import ./train { Ratio, Teeth, Train }
@@ -16,6 +17,15 @@ pub fn best_train(gears: [Teeth], wanted: Ratio) -> Train? {
   }
 
   var contest = Contest(Stock(gears), wanted)
-  sweep(edit contest)
+
+  // The sweep takes about the same time on any box with this many sizes. A budget of one step for
+  // every two of its sides is a small share of that.
+  search(edit contest, contest.stock.sizes().size.pow(3) / 12)
   contest.leader
+}
+
+// The sieve is usually far quicker than the sweep, but not if the box's products lie far apart
+// around the ones that are wanted. So it only gets so many steps, and then the sweep takes over.
+fn search(edit contest: Contest, steps: Size) {
+  sieve(edit contest, steps) catch _ { sweep(edit contest) }
 }

@@ -58,14 +58,29 @@ fn plain_search(gears: [Teeth], wanted: Ratio) -> Answer? {
   best
 }
 
-fn expect_plain_answer(gears: [Teeth], wanted: Ratio) {
-  trace((gears, wanted))
-  found = best_train(gears, wanted).map(train => Answer {
+fn answer_of(best: Train?) -> Answer? {
+  best.map(train => Answer {
     drivers: train.drivers.gears().map(gear => Int(gear)),
     driven: train.driven.gears().map(gear => Int(gear)),
   })
+}
 
-  expect found == plain_search(gears, wanted)
+const ample_steps = 1 << 40
+
+fn best_within(gears: [Teeth], wanted: Ratio, steps: Size) -> Train? {
+  var contest = Contest(Stock(gears), wanted)
+  search(edit contest, steps)
+  contest.leader
+}
+
+fn expect_plain_answer(gears: [Teeth], wanted: Ratio) {
+  trace((gears, wanted))
+  expected = plain_search(gears, wanted)
+  expect answer_of(best_train(gears, wanted)) == expected
+
+  // A small box would seldom get far in the sieve, so try each search by itself too.
+  expect answer_of(best_within(gears, wanted, 0)) == expected
+  expect answer_of(best_within(gears, wanted, ample_steps)) == expected
 }
 
 test "any ratio gets the plain search's train" (
@@ -91,6 +106,15 @@ test "a ratio at or a hair from a train's gets the plain search's train" (
   }
 
   expect_plain_answer(gears, wanted)
+}
+
+test "the sieve can hand over to the sweep at any step" (
+  kinds: (Sizes, Sizes),
+  wanted: Ratio,
+  steps: u8,
+) {
+  gears = any_box(9, kinds)
+  expect best_within(gears, wanted, steps) == best_within(gears, wanted, 0)
 }
 
 test "the order of the box doesn't matter" (kinds: (Sizes, Sizes), wanted: Ratio) {

@@ -1,7 +1,7 @@
 // The gears in the scrap box, and what can be built from them.
 must only panic explicitly
 
-import ./train { Side, Teeth, Train, max_pairs, max_teeth }
+import ./train { Pairs, Product, Side, Teeth, Train, max_pairs, max_teeth }
 
 // How many gears the box has of each size, indexed by their teeth.
 pub type Stock { pub readonly copies: List<Size> }
@@ -25,6 +25,19 @@ pub fn Stock.can_build(self, train: Train) -> Bool {
 
 pub fn Stock.has(self, side: Side) -> Bool {
   side.gears().all(size => side.copies_of(size) <= @copies[size])
+}
+
+// Returns the product of this many of the largest gears, or none if the box has too few.
+pub fn Stock.largest_product(self, gears: Pairs) -> Product? {
+  var side = Side.empty()
+  for size in reverse 1..=max_teeth {
+    for _ in 0..@copies[size] {
+      side = side.plus(Teeth(size))
+      if side.size == gears { return side.product() }
+    }
+  }
+
+  none
 }
 
 // Returns each way to add one gear to one of these sides, smallest product first. A side's gears

@@ -22,3 +22,10 @@ test "each choice of gears comes up once, in order of product" {
   expect sides_of([7, 7, 7, 7, 3], 3) == [[3, 7, 7], [7, 7, 7]]
   expect sides_of([7, 8], 3).is_empty()
 }
+
+test "the largest product only uses the copies that the box has" {
+  stock = Stock([7, 100, 3, 100])
+  expect stock.largest_product(2) == 10_000
+  expect stock.largest_product(3) == 70_000
+  expect Stock([7, 7]).largest_product(3) is none
+}

@@ -103,6 +103,6 @@ fn Train.wins_tie(self, other: Train) -> Bool {
     < (other.drivers.size, other.total_teeth(), other.drivers.gears(), other.driven.gears())
 }
 
-fn Train.total_teeth(self) -> Int { @drivers.total_teeth() + @driven.total_teeth() }
+pub fn Train.total_teeth(self) -> Int { @drivers.total_teeth() + @driven.total_teeth() }
 
 fn Side.total_teeth(self) -> Int { Int(@slots[0]) + @slots[1] + @slots[2] - (max_pairs - @size) }

@@ -1,0 +1,180 @@
+// Searches by screening each train's small side, and splitting the few large products that could go
+// with it into gears. That's quick if the box's products lie close together, as in a large box.
+must only panic explicitly
+
+import masks
+import ./aim { Aim, block_size, drivers_are_small }
+import ./budget { Budget }
+import ./contest { Contest }
+import ./factors { Factors, Window }
+import ./train { Pairs, Product, Side, Teeth, Train, max_pairs }
+
+// Enters every train that could win, unless that takes more than this many steps.
+pub fn sieve(edit contest: Contest, steps: Size) {
+  var search = Search {
+    factors: Factors(contest.stock.sizes()),
+    budget: Budget(steps),
+    aim: Aim.everything(contest.wanted),
+  }
+
+  for pairs in 1..=max_pairs {
+    search.pairs = pairs
+    search.most_large = contest.stock.largest_product(pairs) else return
+    search.most_small = search.aim.most_small(search.most_large)
+    search.screen_sides(edit contest)
+    if contest.has_exact_leader() { return }  // More pairs could only tie, and would lose the tie.
+  }
+}
+
+type Search {
+  factors: Factors,
+  budget: Budget,
+  aim: Aim,
+  pairs: Pairs = 1,
+  most_large: Product = 1,  // No train of this many pairs can win with a greater large product,
+  most_small: u32 = 1,      // or with a greater small one.
+  smalls: List<Side> = [],  // These two are only scratch space.
+  larges: List<Side> = [],
+}
+
+// Screens the small sides in rows, one for each size that could be a side's largest gear. The rest
+// of a side only matters for its product, so sides that share that are screened as one.
+simd fn Search.screen_sides(edit self, edit contest: Contest) {
+  var rests = @rests()
+  count = rests.size
+  rests.grow_by(block_size, u32.max_value())  // A block may run past the last product.
+
+  for rank in 0..@factors.sizes.size {
+    gear = @factors.sizes[rank]
+    var at: Size = 0, row = @aim.row(gear), most_rest = @most_rest(gear)
+    while at < count and rests[at] <= most_rest {
+      block = rests[at..at + block_size]
+      var promising = row.screen(block, min(block[block_size - 1], most_rest))
+      while promising != 0 {
+        rest = block[masks.first_set_bit(promising)]
+        if rest > most_rest { break }
+        if @try_small(edit contest, Product(rest * gear)) {
+          (row, most_rest) = (@aim.row(gear), @most_rest(gear))
+        }
+
+        promising = masks.clear_first_set_bit(promising)
+      }
+
+      at += block_size
+    }
+  }
+}
+
+// Returns the greatest product that the rest of a small side can have, if this is its largest gear.
+inline fn Search.most_rest(self, gear: Teeth) -> u32 {
+  min(u32(gear).pow(@pairs - 1), @most_small / gear)
+}
+
+// Returns each product that the rest of a small side may have, once, smallest first.
+fn Search.rests(self) -> List<u32> {
+  sizes = @factors.sizes
+  match @pairs {
+    1 => [1]
+    2 => sizes.map(size => u32(size))
+    3 => {
+      var most: u32 = 0
+      for size in sizes { most = max(most, @most_rest(size)) }
+      pair_products(sizes, most)
+    }
+  }
+}
+
+// Returns each product of two of these sizes up to a limit, once, smallest first.
+fn pair_products(sizes: [Teeth], most: u32) -> List<u32> {
+  var words = List.filled(most / 64 + 1, u64(0))
+  for at, first in sizes {
+    for second in sizes[at..] {
+      product = u32(first) * second
+      if product > most { break }
+      words[product / 64] |= u64(1) << (product % 64)
+    }
+  }
+
+  var products = List<u32>()
+  products.reserve(words.sum(word => word.count_ones()) + block_size)
+  for at, word in words {
+    var left = word
+    while left != 0 {
+      products.push(u32(at * 64 + masks.first_set_bit(left)))
+      left = masks.clear_first_set_bit(left)
+    }
+  }
+
+  products
+}
+
+// Enters each train that could win and whose small side has this product. Returns whether the
+// leader changed.
+//
+// While the leader is poor, a great many sides could beat it. So this looks outward from the ideal
+// large product, and the first sides that it finds narrow the window for the rest.
+fn Search.try_small(edit self, edit contest: Contest, small: Product) -> Bool {
+  var window = @aim.window(small, @most_large), has_new_leader = false
+  if window.low > window.high { return false }
+
+  middle = Int(@aim.ideal(small, window))
+  var reach = 1
+  loop {
+    near = Window {
+      low: u32(max(middle - reach, window.low)),
+      high: u32(min(middle + reach, window.high)),
+    }
+
+    @budget.spend(1)
+    @factors.find_sides(contest.stock, @pairs, near, edit @larges, edit @budget)
+    if not @larges.is_empty() {
+      only_small = Window { low: small, high: small }
+      @factors.find_sides(contest.stock, @pairs, only_small, edit @smalls, edit @budget)
+      if @smalls.is_empty() { return false }
+      if @enter_all(edit contest) {
+        has_new_leader = true
+        @follow_leader(contest)
+        window = @aim.window(small, @most_large)
+      }
+    }
+
+    if window.low > window.high or (near.low <= window.low and window.high <= near.high) {
+      return has_new_leader
+    }
+
+    reach *= 4
+  }
+}
+
+// Enters each of `smalls` with each of `larges`. Returns whether the leader changed.
+fn Search.enter_all(edit self, edit contest: Contest) -> Bool {
+  var has_new_leader = false
+  for small in @smalls {
+    @budget.spend(@larges.size)
+    for large in @larges {
+      (drivers, driven) = if drivers_are_small(contest.wanted) {
+        (small, large)
+      } else {
+        (large, small)
+      }
+
+      if contest.enter(Train { drivers, driven }) { has_new_leader = true }
+    }
+  }
+
+  has_new_leader
+}
+
+// Narrows the search to the trains that could beat a new leader.
+fn Search.follow_leader(edit self, contest: Contest) {
+  leader = contest.leader else return
+  @aim = @aim.around(contest.wanted, leader.drivers.product(), leader.driven.product())
+  if contest.has_exact_leader() {
+    // Only a train with no more teeth can win now. That limits its large side's teeth, and their
+    // product is greatest if they're shared equally.
+    teeth = leader.total_teeth() - @pairs * @factors.sizes[0]
+    @most_large = Product(min(teeth.ceil_div(@pairs).pow(@pairs), @most_large))
+  }
+
+  @most_small = @aim.most_small(@most_large)
+}

@@ -1,0 +1,56 @@
+// These compare the sieve with the sweep, on boxes that are too large for search.tests' model.
+import sim
+import ./helpers { Sizes, any_box }
+import ./stock { Stock }
+import ./sweep { sweep }
+import ./train { Ratio }
+
+fn expect_same_as_sweep(gears: [Teeth], wanted: Ratio) {
+  trace((gears, wanted))
+  var sieved = Contest(Stock(gears), wanted), swept = Contest(Stock(gears), wanted)
+  sieve(edit sieved, 1 << 40)
+  sweep(edit swept)
+  expect sieved.leader == swept.leader
+}
+
+type BoxSize = Int where 10 <= it <= 32
+type Nudge = Int where -1 <= it <= 1
+type Shift = Int where 0 <= it <= 30
+
+fn any_product(gears: [Teeth], pairs: Pairs) -> Int {
+  var product = 1
+  for _ in 0..pairs { product *= sim.one_of(gears) }
+  product
+}
+
+test "a ratio at or near a train's gets the sweep's train" (
+  size: BoxSize,
+  kinds: (Sizes, Sizes),
+  pairs: Pairs,
+  shift: Shift,
+  nudge: Nudge,
+) {
+  gears = any_box(size, kinds)
+  expect_same_as_sweep(gears, Ratio {
+    motor: max((any_product(gears, pairs) << shift) + nudge, 1),
+    ornament: any_product(gears, pairs) << shift,
+  })
+}
+
+test "a simple ratio, which many trains tie for, gets the sweep's train" (
+  size: BoxSize,
+  kinds: (Sizes, Sizes),
+) {
+  wanted = Ratio { motor: 1 + Sim.below(600), ornament: 1 + Sim.below(60) }
+  expect_same_as_sweep(any_box(size, kinds), wanted)
+}
+
+test "a ratio far out of reach of large gears gets the sweep's train" {
+  gears: List<Teeth> = [1616, 1616, 1616, 1621, 1617, 1619, 1620, 1618]
+  expect_same_as_sweep(gears, Ratio { motor: 1, ornament: 2_185_574_715 })
+  expect_same_as_sweep(gears, Ratio { motor: 2_189_637_120, ornament: 1 })
+}
+
+test "each product of two sizes is listed once" {
+  expect pair_products([2, 3, 4, 6, 40], 80) == [4, 6, 8, 9, 12, 16, 18, 24, 36, 80]
+}
