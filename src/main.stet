@@ -11,6 +11,7 @@ import ./period
 import ./report
 import ./search
 import ./train { Ratio, Teeth, max_teeth }
+import ./usual_command
 
 // Picks up to three pairs of gears from a scrap box, so that an ornament turns once in a period.
 // A TIME is moon, pregnancy, term, or amounts in s, m, h, d and w, such as 29d12h44m or 1/3h.
@@ -48,31 +49,46 @@ fn wanted_ratio(motor: Fraction, wanted: Fraction) -> Ratio {
   Ratio { motor: over, ornament: under }
 }
 
-fn answer(options: Options) -> Text {
-  motor = period.read_motor(options.motor) catch problem {
+fn answer(
+  motor_text: Str,
+  period_text: Str,
+  read_gears: fn() -> List<Teeth> fails Refusal,
+) -> Text {
+  motor = period.read_motor(motor_text) catch problem {
     refuse(match problem {
       :unreadable => "--motor has to be a speed such as 2.5rpm, or the time of one turn such as 12h"
       :zero => "--motor has to be more than zero"
     })
   }
 
-  wanted = period.read_period(options.period) catch problem {
+  wanted = period.read_period(period_text) catch problem {
     refuse(match problem {
       :unreadable => "--period has to be moon, pregnancy, term or a time such as 29d12h44m"
       :zero => "--period has to be more than zero"
     })
   }
 
-  gears = options.gears.map(text => read_teeth(text))
+  gears = read_gears()
   best = search.best_train(gears, wanted_ratio(motor, wanted))
     else refuse("the box needs at least two gears")
   report.describe(best, motor, wanted)
 }
 
+fn answer_command_line() -> Text {
+  if usual_command.read() is some(usual) {
+    return answer(usual.motor, usual.period, () => usual.gears)
+  }
+
+  options = cli.read<Options>("gears")
+  answer(options.motor, options.period, () => options.gears.map(text => read_teeth(text)))
+}
+
 fn main() -> u8 {
-  options = cli.read<Options>("gears") catch e { return cli.report(e) }
-  text = answer(options) catch refusal {
-    return io.report(2, "gears: {system.unquoted_line(refusal.message)}")
+  text = answer_command_line() catch e {
+    return match e {
+      cli.Error(mistake) => cli.report(mistake)
+      Refusal(refusal) => io.report(2, "gears: {system.unquoted_line(refusal.message)}")
+    }
   }
 
   io.with_stdout(add => add(text)) catch e {

@@ -84,3 +84,38 @@ test "each other mistake has its own message" with scenarios {
     }
   })
 }
+
+table Phrase   | text: Str {
+  motor        | "--motor 1rph"
+  short_motor  | "-m 12h"
+  period       | "--period moon"
+  short_period | "-p 3h"
+  joined       | "--period=term"
+  bare_motor   | "-m"
+  bare_period  | "--period"
+  gear         | "59"
+  gears        | "8 012 1625"
+  zero         | "0"
+  too_large    | "1626"
+  signed       | "+9"
+  negative     | "-9"
+  word         | "moon"
+  end          | "--"
+}
+
+test "the usual command line is read just as std/cli reads it" (phrases: List<Phrase>)
+    with scenarios {
+  arguments = "-m 1rpm 10 -p 7m " + phrases.first_items(4).map(phrase => phrase.text).join(" ")
+
+  // An option that's joined to its value is left to std/cli, and the later one overrides it.
+  with_tool(() => {
+    expect run_command(arguments) == run_command("--motor=9s {arguments}")
+  })
+}
+
+test "a missing option is reported" with scenarios {
+  with_tool(() => {
+    expect run_command("-m 1rpm 8 9").stderr.contains("--period")
+    expect run_command("-p moon 8 9").stderr.contains("--motor")
+  })
+}
