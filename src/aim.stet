@@ -11,7 +11,8 @@ import masks
 import ./factors { Window }
 import ./train { Product, Ratio, Teeth }
 
-pub const block_size = 64
+const lanes = 16
+pub const block_size = 4 * lanes
 
 // A ratio of two products, in units of 2^-60. No such ratio is as much as 2^32.
 const point = 60
@@ -85,11 +86,63 @@ pub inline fn Aim.row(self, gear: Teeth) -> Row {
 }
 
 // Screens the small sides that have this row's gear, and whose other gears have these products.
-// Returns a bit for each that's promising, which only counts if its product is at most `most_rest`.
-// This becomes vector code where it's inlined into a `simd fn`.
-pub inline fn Row.screen(self, rests: [u32], most_rest: u32) -> u64 {
-  require rests.size == block_size
+// Replaces `promising` with those up to `most_rest` that pass. The products have to be in rising
+// order, and end with a block of greater ones.
+pub simd fn Row.screen(self, rests: [u32], most_rest: u32, edit promising: List<u32>) {
+  promising.clear()
+  for batch in rests.chunks(64 * block_size) {
+    // Few blocks have a side that passes. Finding those first avoids a branch that's hard to
+    // predict.
+    var blocks: u64 = 0, count = 0
+    while (count + 1) * block_size <= batch.size and batch[count * block_size] <= most_rest {
+      block = batch[count * block_size..][..block_size]
+      blocks |= u64(@passes_any(block, most_rest)) << count
+      count += 1
+    }
 
-  tolerance = u32(min(u64(@spread) * most_rest, u32.max_value()))
-  masks.bitmask_x64(lane => rests[lane] *% @step <= tolerance)
+    while blocks != 0 {
+      block = batch[masks.first_set_bit(blocks) * block_size..][..block_size]
+      var passed = @passed(block, most_rest)
+      while passed != 0 {
+        rest = block[masks.first_set_bit(passed)]
+        if rest > most_rest { return }
+        promising.push(rest)
+        passed = masks.clear_first_set_bit(passed)
+      }
+
+      blocks = masks.clear_first_set_bit(blocks)
+    }
+
+    if count < 64 { return }
+  }
+}
+
+inline fn Row.tolerance(self, block: [u32], most_rest: u32) -> u32 {
+  require block.size == block_size
+
+  u32(min(u64(@spread) * min(block[block_size - 1], most_rest), u32.max_value()))
+}
+
+inline fn Row.passes_any(self, block: [u32], most_rest: u32) -> Bool {
+  require block.size == block_size
+
+  var least = [u32.max_value(); lanes]
+  for start in 0..block_size by lanes {
+    for lane in 0..lanes { least[lane] = min(least[lane], block[start + lane] *% @step) }
+  }
+
+  tolerance = @tolerance(block, most_rest)
+  masks.bitmask_x16(lane => least[lane] <= tolerance) != 0
+}
+
+inline fn Row.passed(self, block: [u32], most_rest: u32) -> u64 {
+  require block.size == block_size
+
+  tolerance = @tolerance(block, most_rest)
+  var passed: u64 = 0
+  for start in 0..block_size by lanes {
+    passed |= u64(masks.bitmask_x16(lane => block[start + lane] *% @step <= tolerance)) << start
+  }
+
+  passed
 }

@@ -6,7 +6,13 @@ fn aim_for(wanted: Ratio, drivers: Product, driven: Product) -> Aim {
   Aim.everything(wanted).around(wanted, drivers, driven)
 }
 
-fn block_from(first: Int) -> List<u32> { List.filled_by(block_size, lane => u32(first + lane)) }
+// Returns those of the products from `first` to `last` that pass the screen.
+fn passing(row: Row, first: u32, last: u32) -> List<u32> {
+  var promising = List<u32>()
+  rests = List.filled_by(last - first + 1 + block_size, at => u32(first + at))
+  row.screen(rests, last, edit promising)
+  promising
+}
 
 test "the window has the products within the leader's error, ties included" {
   aim = aim_for(Ratio { motor: 2, ornament: 1 }, 100, 202)
@@ -23,12 +29,12 @@ test "when the drivers are the large side, the window is still set by the error 
 
 test "the screen only passes the sides that a whole number can go with" {
   aim = aim_for(Ratio { motor: 100, ornament: 21 }, 21, 100)
-  expect aim.row(5).screen(block_from(1), 64) == (1 << 20) | (1 << 41) | (1 << 62)
-  expect aim.row(3).screen(block_from(1), 64).count_ones() == 9
+  expect passing(aim.row(5), 1, 64) == [21, 42, 63]
+  expect passing(aim.row(3), 1, 10_000) == List.filled_by(10_000 / 7, at => u32(7 * (at + 1)))
 }
 
 test "the screen passes every side until there's a leader" (gear: Teeth, wanted: Ratio) {
-  expect Aim.everything(wanted).row(gear).screen(block_from(1), 64) == u64.max_value()
+  expect passing(Aim.everything(wanted).row(gear), 1, 100).size == 100
 }
 
 type Nudge = Int where -1 <= it <= 1
@@ -50,5 +56,5 @@ test "the leader itself passes the screen and the window, however close it is" (
   window = aim.window(small, large)
   expect window.low <= large <= window.high
   expect small <= aim.most_small(large)
-  expect aim.row(gears.2).screen(block_from(rest), rest) & 1 == 1
+  expect passing(aim.row(gears.2), rest, rest) == [rest]
 }

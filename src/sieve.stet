@@ -7,6 +7,7 @@ import ./aim { Aim, block_size, drivers_are_small }
 import ./budget { Budget }
 import ./contest { Contest }
 import ./factors { Factors, Window }
+import ./recent { Recent }
 import ./train { Pairs, Product, Side, Teeth, Train, max_pairs }
 
 // Enters every train that could win, unless that takes more than this many steps.
@@ -39,28 +40,20 @@ type Search {
 
 // Screens the small sides in rows, one for each size that could be a side's largest gear. The rest
 // of a side only matters for its product, so sides that share that are screened as one.
-simd fn Search.screen_sides(edit self, edit contest: Contest) {
+fn Search.screen_sides(edit self, edit contest: Contest) {
   var rests = @rests()
-  count = rests.size
   rests.grow_by(block_size, u32.max_value())  // A block may run past the last product.
 
+  var recent = Recent(rests.size), promising = List<u32>()
   for rank in 0..@factors.sizes.size {
     gear = @factors.sizes[rank]
-    var at: Size = 0, row = @aim.row(gear), most_rest = @most_rest(gear)
-    while at < count and rests[at] <= most_rest {
-      block = rests[at..at + block_size]
-      var promising = row.screen(block, min(block[block_size - 1], most_rest))
-      while promising != 0 {
-        rest = block[masks.first_set_bit(promising)]
-        if rest > most_rest { break }
-        if @try_small(edit contest, Product(rest * gear)) {
-          (row, most_rest) = (@aim.row(gear), @most_rest(gear))
-        }
-
-        promising = masks.clear_first_set_bit(promising)
-      }
-
-      at += block_size
+    if rests[0] > @most_small / gear { break }
+    @aim.row(gear).screen(rests, @most_rest(gear), edit promising)
+    for edit product in promising { product *= gear }
+    recent.drop_repeats(edit promising)
+    for small in promising {
+      if small > @most_small { break }
+      @try_small(edit contest, Product(small))
     }
   }
 }
@@ -108,14 +101,13 @@ fn pair_products(sizes: [Teeth], most: u32) -> List<u32> {
   products
 }
 
-// Enters each train that could win and whose small side has this product. Returns whether the
-// leader changed.
+// Enters each train that could win and whose small side has this product.
 //
 // While the leader is poor, a great many sides could beat it. So this looks outward from the ideal
 // large product, and the first sides that it finds narrow the window for the rest.
-fn Search.try_small(edit self, edit contest: Contest, small: Product) -> Bool {
-  var window = @aim.window(small, @most_large), has_new_leader = false
-  if window.low > window.high { return false }
+fn Search.try_small(edit self, edit contest: Contest, small: Product) {
+  var window = @aim.window(small, @most_large)
+  if window.low > window.high { return }
 
   middle = Int(@aim.ideal(small, window))
   var reach = 1
@@ -130,17 +122,14 @@ fn Search.try_small(edit self, edit contest: Contest, small: Product) -> Bool {
     if not @larges.is_empty() {
       only_small = Window { low: small, high: small }
       @factors.find_sides(contest.stock, @pairs, only_small, edit @smalls, edit @budget)
-      if @smalls.is_empty() { return false }
+      if @smalls.is_empty() { return }
       if @enter_all(edit contest) {
-        has_new_leader = true
         @follow_leader(contest)
         window = @aim.window(small, @most_large)
       }
     }
 
-    if window.low > window.high or (near.low <= window.low and window.high <= near.high) {
-      return has_new_leader
-    }
+    if window.low > window.high or (near.low <= window.low and window.high <= near.high) { return }
 
     reach *= 4
   }

@@ -6,7 +6,6 @@ import ./sweep { sweep }
 import ./train { Ratio }
 
 fn expect_same_as_sweep(gears: [Teeth], wanted: Ratio) {
-  trace((gears, wanted))
   var sieved = Contest(Stock(gears), wanted), swept = Contest(Stock(gears), wanted)
   sieve(edit sieved, 1 << 40)
   sweep(edit swept)

@@ -1,0 +1,14 @@
+import ./train { Product }
+
+test "a repeat is dropped, in the same list or a later one" {
+  var recent = Recent(max_slots), first: List<u32> = [6, 8, 6], second: List<u32> = [9, 8, 12]
+  recent.drop_repeats(edit first)
+  recent.drop_repeats(edit second)
+  expect (first, second) == ([6, 8], [9, 12])
+}
+
+test "no product is lost, however few the slots" (slots: u8, products: List<Product>) {
+  var recent = Recent(slots), kept = products.map(product => u32(product))
+  recent.drop_repeats(edit kept)
+  expect Set.of(kept) == Set.of(products.map(product => u32(product)))
+}
