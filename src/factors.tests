@@ -5,7 +5,7 @@ import ./helpers { BoxSize, Sizes, any_box }
 fn sides_in(gears: [Teeth], pairs: Pairs, window: Window, steps: Size = 1 << 40) -> List<Side> {
   stock = Stock(gears)
   var found = List<Side>(), budget = Budget(steps)
-  Factors(stock.sizes()).find_sides(stock, pairs, window, edit found, edit budget)
+  Factors(stock.sizes).find_sides(stock, pairs, window, edit found, edit budget)
   found
 }
 

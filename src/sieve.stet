@@ -13,7 +13,7 @@ import ./train { Pairs, Product, Side, Teeth, Train, max_pairs }
 // Enters every train that could win, unless that takes more than this many steps.
 pub fn sieve(edit contest: Contest, steps: Size) {
   var search = Search {
-    factors: Factors(contest.stock.sizes()),
+    factors: Factors(contest.stock.sizes),
     budget: Budget(steps),
     aim: Aim.everything(contest.wanted),
   }

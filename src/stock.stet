@@ -3,17 +3,28 @@ must only panic explicitly
 
 import ./train { Pairs, Product, Side, Teeth, Train, max_pairs, max_teeth }
 
-// How many gears the box has of each size, indexed by their teeth.
-pub type Stock { pub readonly copies: List<Size> }
+pub type Stock {
+  pub readonly copies: List<Size>,  // how many gears the box has of each size, by their teeth
+  pub readonly sizes: List<Teeth>,  // each size that it has, once, smallest first
+}
   claim @copies.size == max_teeth + 1
 
 pub fn Stock.new(gears: [Teeth]) -> Stock {
   claim every size: Teeth { result.copies[size] == gears.count(gear => gear == size) }
 
-  var copies = List.filled(max_teeth + 1, Size(0))
-  for listed in gears { copies[listed] += 1 }
+  var copies = List.filled(max_teeth + 1, Size(0)), largest: Teeth = 1
+  for listed in gears {
+    copies[listed] += 1
+    largest = max(largest, listed)
+  }
 
-  Stock { copies }
+  var sizes = List<Teeth>()
+  sizes.reserve(min(gears.size, largest))
+  for size in 1..=largest {
+    if copies[size] > 0 { sizes.push(Teeth(size)) }
+  }
+
+  Stock { copies, sizes }
 }
 
 pub fn Stock.can_build(self, train: Train) -> Bool {
@@ -30,9 +41,9 @@ pub fn Stock.has(self, side: Side) -> Bool {
 // Returns the product of this many of the largest gears, or none if the box has too few.
 pub fn Stock.largest_product(self, gears: Pairs) -> Product? {
   var side = Side.empty()
-  for size in reverse 1..=max_teeth {
+  for size in reverse @sizes {
     for _ in 0..@copies[size] {
-      side = side.plus(Teeth(size))
+      side = side.plus(size)
       if side.size == gears { return side.product() }
     }
   }
@@ -48,25 +59,14 @@ pub fn Stock.longer_sides(self, sides: [Side]) -> List<Side> {
     if sides.all(side => side.size == size) { result.all(side => side.size == size + 1) }
   }
 
-  sizes = @sizes()
   var longer = List<Side>()
   for side in sides {
     largest = side.gears().last() else 1
-    for size in sizes[sizes.partition_point(size => size < largest)..] {
+    for size in @sizes[@sizes.partition_point(size => size < largest)..] {
       if side.copies_of(size) < @copies[size] { longer.push(side.plus(size)) }
     }
   }
 
   longer.sort_by_int(side => side.product())
   longer
-}
-
-// Returns each size once, smallest first.
-pub fn Stock.sizes(self) -> List<Teeth> {
-  var sizes = List<Teeth>()
-  for size in 1..=max_teeth {
-    if @copies[size] > 0 { sizes.push(Teeth(size)) }
-  }
-
-  sizes
 }
