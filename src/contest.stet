@@ -27,3 +27,9 @@ pub fn Contest.enter(edit self, train: Train) -> Bool {
 pub fn Contest.has_exact_leader(self) -> Bool {
   @leader is some(train) and @wanted.gap(train.drivers.product(), train.driven.product()) == 0
 }
+
+// Returns whether the leader is exact and has at most this many pairs. A train with more could then
+// only tie, and would lose the tie.
+pub fn Contest.is_settled_by(self, pairs: Int) -> Bool {
+  @has_exact_leader() and @leader is some(train) and train.drivers.size <= pairs
+}

@@ -117,6 +117,26 @@ test "the sieve can hand over to the sweep at any step" (
   expect best_within(gears, wanted, steps) == best_within(gears, wanted, 0)
 }
 
+type TieBoxSize = Int where 6 <= it <= 9
+
+test "the sweep still breaks ties when it's handed an exact train" (size: TieBoxSize) {
+  gears = any_box(size, (:tiny, :usual))
+  teeth = gears.map(gear => Int(gear))
+  wanted = Ratio { motor: multiplied(teeth[..3]), ornament: multiplied(teeth[3..6]) }
+  var contest = Contest(Stock(gears), wanted)
+  _ = contest.enter(train_of(gears[3..6].sorted(), gears[..3].sorted()))
+  sweep(edit contest)
+  expect answer_of(contest.leader) == plain_search(gears, wanted)
+}
+
+test "an exact train that the sieve has found can lose a tie to one that it hasn't reached" {
+  gears: List<Teeth> = [12, 16, 17, 20, 34, 69, 72, 80, 127]
+  var contest = Contest(Stock(gears), Ratio { motor: 2921, ornament: 640 })
+  expect contest.enter(train_of([12, 34, 80], [17, 69, 127]))
+  sweep(edit contest)
+  expect contest.leader == train_of([16, 20, 72], [12, 69, 127])
+}
+
 test "the order of the box doesn't matter" (kinds: (Sizes, Sizes), wanted: Ratio) {
   gears = any_box(9, kinds)
   expect best_train(gears, wanted) == best_train(gears.reversed(), wanted)

@@ -23,7 +23,7 @@ pub fn sieve(edit contest: Contest, steps: Size) {
     search.most_large = contest.stock.largest_product(pairs) else return
     search.most_small = search.aim.most_small(search.most_large)
     search.screen_sides(edit contest)
-    if contest.has_exact_leader() { return }  // More pairs could only tie, and would lose the tie.
+    if contest.is_settled_by(pairs) { return }
   }
 }
 

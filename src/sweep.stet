@@ -14,7 +14,7 @@ pub fn sweep(edit contest: Contest) {
 
     sides = contest.stock.longer_sides(sides)
     sweep_sides(edit contest, sides)
-    if contest.has_exact_leader() { return }  // More pairs could only tie, and would lose the tie.
+    if contest.is_settled_by(pairs + 1) { return }
   }
 }
 
