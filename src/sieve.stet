@@ -64,15 +64,15 @@ inline fn Search.most_rest(self, gear: Teeth) -> u32 {
 }
 
 // Returns each product that the rest of a small side may have, once, smallest first.
-fn Search.rests(self) -> List<u32> {
-  sizes = @factors.sizes
+fn Search.rests(edit self) -> List<u32> {
   match @pairs {
     1 => [1]
-    2 => sizes.map(size => u32(size))
+    2 => @factors.sizes.map(size => u32(size))
     3 => {
       var most: u32 = 0
-      for size in sizes { most = max(most, @most_rest(size)) }
-      pair_products(sizes, most)
+      for size in @factors.sizes { most = max(most, @most_rest(size)) }
+      @budget.spend(most / 256)  // This takes a bit for each number, however few the sizes.
+      pair_products(@factors.sizes, most)
     }
   }
 }
@@ -108,6 +108,9 @@ fn pair_products(sizes: [Teeth], most: u32) -> List<u32> {
 fn Search.try_small(edit self, edit contest: Contest, small: Product) {
   var window = @aim.window(small, @most_large)
   if window.low > window.high { return }
+
+  // If the wanted ratio is very near a simple one, most small sides end here.
+  if window.low == window.high and @loses_tie(contest, small, window.low) { return }
 
   middle = Int(@aim.ideal(small, window))
   var reach = 1
@@ -159,11 +162,30 @@ fn Search.follow_leader(edit self, contest: Contest) {
   leader = contest.leader else return
   @aim = @aim.around(contest.wanted, leader.drivers.product(), leader.driven.product())
   if contest.has_exact_leader() {
-    // Only a train with no more teeth can win now. That limits its large side's teeth, and their
-    // product is greatest if they're shared equally.
-    teeth = leader.total_teeth() - @pairs * @factors.sizes[0]
-    @most_large = Product(min(teeth.ceil_div(@pairs).pow(@pairs), @most_large))
+    @most_large = Product(min(@most_to_win_tie(leader), @most_large))
   }
 
   @most_small = @aim.most_small(@most_large)
+}
+
+// Returns true only if trains with these products would tie with the leader, and lose the tie.
+fn Search.loses_tie(self, contest: Contest, small: u32, large: u32) -> Bool {
+  leader = contest.leader else return false
+  (drivers, driven) = if drivers_are_small(contest.wanted) {
+    (small, large)
+  } else {
+    (large, small)
+  }
+
+  u64(driven) * leader.drivers.product() == u64(drivers) * leader.driven.product()
+    and large > @most_to_win_tie(leader)
+}
+
+// No train can win a tie with the leader if its large product is greater than this. It would need
+// no more pairs and no more teeth, and a side's product is greatest if its teeth are shared
+// equally.
+fn Search.most_to_win_tie(self, leader: Train) -> Int {
+  if leader.drivers.size < @pairs { return 0 }
+  teeth = leader.total_teeth() - @pairs * @factors.sizes[0]
+  teeth.ceil_div(@pairs).pow(@pairs)
 }

@@ -1,6 +1,6 @@
 // These compare the sieve with the sweep, on boxes that are too large for search.tests' model.
 import sim
-import ./helpers { Sizes, any_box }
+import ./helpers { Sizes, any_box, train_of }
 import ./stock { Stock }
 import ./sweep { sweep }
 import ./train { Ratio }
@@ -48,6 +48,26 @@ test "a ratio far out of reach of large gears gets the sweep's train" {
   gears: List<Teeth> = [1616, 1616, 1616, 1621, 1617, 1619, 1620, 1618]
   expect_same_as_sweep(gears, Ratio { motor: 1, ornament: 2_185_574_715 })
   expect_same_as_sweep(gears, Ratio { motor: 2_189_637_120, ornament: 1 })
+}
+
+// Returns the sieve's train on a box with two of each of these sizes, and fails if it's slow.
+fn quick_train(smallest: Teeth, largest: Teeth, wanted: Ratio, steps: Size) -> Train? {
+  sizes = List.filled_by(largest - smallest + 1, at => Teeth(smallest + at))
+  var contest = Contest(Stock(sizes + sizes), wanted)
+  sieve(edit contest, steps)
+  contest.leader
+}
+
+test "a ratio that's a hair from a simple one takes few steps, though most sides tie" {
+  wanted = Ratio { motor: 3_000_000_000_001, ornament: 1_000_000_000_000 }
+  expect quick_train(8, 100, wanted, 1000) == train_of([8], [24])
+}
+
+test "a large box takes few steps, whether the ratio is exact, inexact or out of reach" {
+  expect quick_train(8, 500, Ratio { motor: 6720, ornament: 1 }, 10_000) is not none
+  expect quick_train(8, 500, Ratio { motor: 29_530_589, ornament: 500_000 }, 100_000) is not none
+  expect quick_train(8, 500, Ratio { motor: 403_200, ornament: 1 }, 1000)
+    == train_of([8, 8, 9], [499, 500, 500])
 }
 
 test "each product of two sizes is listed once" {
