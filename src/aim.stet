@@ -9,7 +9,7 @@ must not panic
 
 import masks
 import ./factors { Window }
-import ./train { Product, Ratio, Teeth }
+import ./train { Product, Ratio, Teeth, max_teeth }
 
 const lanes = 16
 pub const block_size = 4 * lanes
@@ -75,38 +75,48 @@ pub fn Aim.most_small(self, most_large: Product) -> u32 {
   u32(min((i128(most_large) << point) / @low, u32.max_value()))
 }
 
-// The bounds times one gear's teeth, in units of 2^-32: the upper one's fractional part, and how
-// far apart they are.
-pub type Row { step: u32, spread: u32 }
+// The product of a side's gears apart from its largest, or else the padding that ends a list of
+// them.
+pub type Rest = u32 where 1 <= it <= padding
+pub const padding = max_teeth * max_teeth + 1
+
+// The small sides that share a largest gear. The bounds times its teeth are kept in units of 2^-32,
+// as the upper one's fractional part and how far apart they are.
+pub type Row { gear: Teeth, step: u32, spread: u32 }
 
 pub inline fn Aim.row(self, gear: Teeth) -> Row {
   low = (gear * @low) >> (point - 32)
   high = ((gear * @high) >> (point - 32)) + 1
-  Row { step: u32.wrap(high), spread: u32(min((high - low).abs(), u32.max_value())) }
+  Row { gear, step: u32.wrap(high), spread: u32(min((high - low).abs(), u32.max_value())) }
 }
 
 // Screens the small sides that have this row's gear, and whose other gears have these products.
-// Replaces `promising` with those up to `most_rest` that pass. The products have to be in rising
-// order, and end with a block of greater ones.
-pub simd fn Row.screen(self, rests: [u32], most_rest: u32, edit promising: List<u32>) {
+// Replaces `promising` with the whole products of those that pass, leaving out any whose rest is
+// above `most_rest`. The rests have to be in rising order, and end with a block of greater ones.
+pub simd fn Row.screen(self, rests: [Rest], most_rest: u32, edit promising: List<Product>) {
   promising.clear()
   for batch in rests.chunks(64 * block_size) {
     // Few blocks have a side that passes. Finding those first avoids a branch that's hard to
     // predict.
     var blocks: u64 = 0, count = 0
     while (count + 1) * block_size <= batch.size and batch[count * block_size] <= most_rest {
+      invariant count * block_size <= batch.size
+      invariant every k in count..64 { not has_bit(blocks, k) }
+
       block = batch[count * block_size..][..block_size]
       blocks |= u64(@passes_any(block, most_rest)) << count
       count += 1
     }
 
     while blocks != 0 {
+      invariant every k in count..64 { not has_bit(blocks, k) }
+
       block = batch[masks.first_set_bit(blocks) * block_size..][..block_size]
       var passed = @passed(block, most_rest)
       while passed != 0 {
         rest = block[masks.first_set_bit(passed)]
         if rest > most_rest { return }
-        promising.push(rest)
+        promising.push(rest * @gear)
         passed = masks.clear_first_set_bit(passed)
       }
 
@@ -117,13 +127,13 @@ pub simd fn Row.screen(self, rests: [u32], most_rest: u32, edit promising: List<
   }
 }
 
-inline fn Row.tolerance(self, block: [u32], most_rest: u32) -> u32 {
+inline fn Row.tolerance(self, block: [Rest], most_rest: u32) -> u32 {
   require block.size == block_size
 
   u32(min(u64(@spread) * min(block[block_size - 1], most_rest), u32.max_value()))
 }
 
-inline fn Row.passes_any(self, block: [u32], most_rest: u32) -> Bool {
+inline fn Row.passes_any(self, block: [Rest], most_rest: u32) -> Bool {
   require block.size == block_size
 
   var least = [u32.max_value(); lanes]
@@ -135,7 +145,7 @@ inline fn Row.passes_any(self, block: [u32], most_rest: u32) -> Bool {
   masks.bitmask_x16(lane => least[lane] <= tolerance) != 0
 }
 
-inline fn Row.passed(self, block: [u32], most_rest: u32) -> u64 {
+inline fn Row.passed(self, block: [Rest], most_rest: u32) -> u64 {
   require block.size == block_size
 
   tolerance = @tolerance(block, most_rest)

@@ -6,12 +6,12 @@ fn aim_for(wanted: Ratio, drivers: Product, driven: Product) -> Aim {
   Aim.everything(wanted).around(wanted, drivers, driven)
 }
 
-// Returns those of the products from `first` to `last` that pass the screen.
+// Returns those of the rests from `first` to `last` that pass the screen.
 fn passing(row: Row, first: u32, last: u32) -> List<u32> {
-  var promising = List<u32>()
-  rests = List.filled_by(last - first + 1 + block_size, at => u32(first + at))
+  var promising = List<Product>(), rests = List.filled_by(last - first + 1, at => Rest(first + at))
+  rests.grow_by(block_size, padding)
   row.screen(rests, last, edit promising)
-  promising
+  promising.map(product => product / row.gear)
 }
 
 test "the window has the products within the leader's error, ties included" {

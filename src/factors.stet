@@ -4,7 +4,7 @@ must only panic explicitly
 import masks
 import ./budget { Budget }
 import ./stock { Stock }
-import ./train { Pairs, Side, Teeth }
+import ./train { Pairs, Side, Teeth, max_teeth, power }
 
 const lanes = 16
 
@@ -15,12 +15,14 @@ pub type Factors {
   pub readonly sizes: List<Teeth>,  // each size once, smallest first
   ranks: List<u16>,                 // for each number up to the largest size, how many are smaller
   blocks: List<Block>,
-}
+} where sizes.size <= blocks.size * lanes
 
 // Some sizes, laid out for vector instructions. A reciprocal is (2^32 - 1) / size, rounded down.
 data Block { sizes: [u32; lanes], reciprocals: [u32; lanes] }
 
 pub fn Factors.new(take sizes: List<Teeth>) -> Factors {
+  require sizes.size <= max_teeth
+
   var ranks = List<u16>()
   for rank, size in sizes { ranks.grow_to(size + 1, u16(rank)) }
 
@@ -94,10 +96,6 @@ inline fn Factors.each_largest<E>(
 
     end = start
   }
-}
-
-inline fn power(size: Teeth, gears: Pairs) -> u32 {
-  if gears == 2 { u32(size) * size } else { u32(size) * size * size }
 }
 
 // Returns a bit for each size that has a multiple in the window.

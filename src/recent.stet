@@ -1,6 +1,8 @@
 // Remembers some of the products that have been tried, since most come up several times.
 must only panic explicitly
 
+import ./train { Product }
+
 const max_slots = 4096  // More would cost more time to clear than they'd save.
 
 // Each slot holds the last product that hashed to it, or 0.
@@ -12,7 +14,7 @@ pub fn Recent.new(slots: Size) -> Recent {
 
 // Removes the products that it remembers, and remembers the others. It may forget one, but it never
 // removes one that it hasn't seen.
-pub fn Recent.drop_repeats(edit self, edit products: List<u32>) {
+pub fn Recent.drop_repeats(edit self, edit products: List<Product>) {
   var kept: Size = 0
   for at in 0..products.size {
     product = products[at]

@@ -1,14 +1,14 @@
-import ./train { Product }
-
 test "a repeat is dropped, in the same list or a later one" {
-  var recent = Recent(max_slots), first: List<u32> = [6, 8, 6], second: List<u32> = [9, 8, 12]
+  var recent = Recent(max_slots)
+  var first: List<Product> = [6, 8, 6]
+  var second: List<Product> = [9, 8, 12]
   recent.drop_repeats(edit first)
   recent.drop_repeats(edit second)
   expect (first, second) == ([6, 8], [9, 12])
 }
 
 test "no product is lost, however few the slots" (slots: u8, products: List<Product>) {
-  var recent = Recent(slots), kept = products.map(product => u32(product))
+  var recent = Recent(slots), kept = copy products
   recent.drop_repeats(edit kept)
-  expect Set.of(kept) == Set.of(products.map(product => u32(product)))
+  expect Set.of(kept) == Set.of(products)
 }

@@ -20,7 +20,8 @@ pub fn best_train(gears: [Teeth], wanted: Ratio) -> Train? {
 
   // The sweep takes about the same time on any box with this many sizes. A budget of one step for
   // every two of its sides is a small share of that.
-  search(edit contest, contest.stock.sizes.size.pow(3) / 12)
+  sizes = contest.stock.sizes.size
+  search(edit contest, sizes * sizes * sizes / 12)
   contest.leader
 }
 

@@ -3,12 +3,12 @@
 must only panic explicitly
 
 import masks
-import ./aim { Aim, block_size, drivers_are_small }
+import ./aim { Aim, Rest, block_size, drivers_are_small, padding }
 import ./budget { Budget }
 import ./contest { Contest }
 import ./factors { Factors, Window }
 import ./recent { Recent }
-import ./train { Pairs, Product, Side, Teeth, Train, max_pairs }
+import ./train { Pairs, Product, Side, Teeth, Train, max_pairs, max_teeth, power }
 
 // Enters every train that could win, unless that takes more than this many steps.
 pub fn sieve(edit contest: Contest, steps: Size) {
@@ -42,32 +42,31 @@ type Search {
 // of a side only matters for its product, so sides that share that are screened as one.
 fn Search.screen_sides(edit self, edit contest: Contest) {
   var rests = @rests()
-  rests.grow_by(block_size, u32.max_value())  // A block may run past the last product.
+  rests.grow_by(block_size, padding)  // A block may run past the last product.
 
-  var recent = Recent(rests.size), promising = List<u32>()
+  var recent = Recent(rests.size), promising = List<Product>()
   for rank in 0..@factors.sizes.size {
     gear = @factors.sizes[rank]
     if rests[0] > @most_small / gear { break }
     @aim.row(gear).screen(rests, @most_rest(gear), edit promising)
-    for edit product in promising { product *= gear }
     recent.drop_repeats(edit promising)
     for small in promising {
       if small > @most_small { break }
-      @try_small(edit contest, Product(small))
+      @try_small(edit contest, small)
     }
   }
 }
 
 // Returns the greatest product that the rest of a small side can have, if this is its largest gear.
 inline fn Search.most_rest(self, gear: Teeth) -> u32 {
-  min(u32(gear).pow(@pairs - 1), @most_small / gear)
+  min(power(gear, @pairs), @most_small) / gear
 }
 
 // Returns each product that the rest of a small side may have, once, smallest first.
-fn Search.rests(edit self) -> List<u32> {
+fn Search.rests(edit self) -> List<Rest> {
   match @pairs {
     1 => [1]
-    2 => @factors.sizes.map(size => u32(size))
+    2 => @factors.sizes.map(size => Rest(size))
     3 => {
       var most: u32 = 0
       for size in @factors.sizes { most = max(most, @most_rest(size)) }
@@ -78,7 +77,7 @@ fn Search.rests(edit self) -> List<u32> {
 }
 
 // Returns each product of two of these sizes up to a limit, once, smallest first.
-fn pair_products(sizes: [Teeth], most: u32) -> List<u32> {
+fn pair_products(sizes: [Teeth], most: u32) -> List<Rest> {
   var words = List.filled(most / 64 + 1, u64(0))
   for at, first in sizes {
     for second in sizes[at..] {
@@ -88,12 +87,13 @@ fn pair_products(sizes: [Teeth], most: u32) -> List<u32> {
     }
   }
 
-  var products = List<u32>()
+  var products = List<Rest>()
   products.reserve(words.sum(word => word.count_ones()) + block_size)
   for at, word in words {
     var left = word
     while left != 0 {
-      products.push(u32(at * 64 + masks.first_set_bit(left)))
+      product = Rest.of(at * 64 + masks.first_set_bit(left)) else panic("each bit is a product's")
+      products.push(product)
       left = masks.clear_first_set_bit(left)
     }
   }
@@ -113,8 +113,8 @@ fn Search.try_small(edit self, edit contest: Contest, small: Product) {
   if window.low == window.high and @loses_tie(contest, small, window.low) { return }
 
   middle = Int(@aim.ideal(small, window))
-  var reach = 1
-  loop {
+  for bits in 0..=32 by 2 {
+    reach = 1 << bits
     near = Window {
       low: u32(max(middle - reach, window.low)),
       high: u32(min(middle + reach, window.high)),
@@ -133,8 +133,6 @@ fn Search.try_small(edit self, edit contest: Contest, small: Product) {
     }
 
     if window.low > window.high or (near.low <= window.low and window.high <= near.high) { return }
-
-    reach *= 4
   }
 }
 
@@ -161,9 +159,7 @@ fn Search.enter_all(edit self, edit contest: Contest) -> Bool {
 fn Search.follow_leader(edit self, contest: Contest) {
   leader = contest.leader else return
   @aim = @aim.around(contest.wanted, leader.drivers.product(), leader.driven.product())
-  if contest.has_exact_leader() {
-    @most_large = Product(min(@most_to_win_tie(leader), @most_large))
-  }
+  if contest.has_exact_leader() { @most_large = min(@most_to_win_tie(leader), @most_large) }
 
   @most_small = @aim.most_small(@most_large)
 }
@@ -178,14 +174,13 @@ fn Search.loses_tie(self, contest: Contest, small: u32, large: u32) -> Bool {
   }
 
   u64(driven) * leader.drivers.product() == u64(drivers) * leader.driven.product()
-    and large > @most_to_win_tie(leader)
+    and (leader.drivers.size < @pairs or large > @most_to_win_tie(leader))
 }
 
-// No train can win a tie with the leader if its large product is greater than this. It would need
-// no more pairs and no more teeth, and a side's product is greatest if its teeth are shared
-// equally.
-fn Search.most_to_win_tie(self, leader: Train) -> Int {
-  if leader.drivers.size < @pairs { return 0 }
-  teeth = leader.total_teeth() - @pairs * @factors.sizes[0]
-  teeth.ceil_div(@pairs).pow(@pairs)
+// A train with as many pairs as the leader can't win a tie if its large product is above this. It
+// would need no more teeth, and a side's product is greatest if its gears share theirs equally.
+fn Search.most_to_win_tie(self, leader: Train) -> Product {
+  smallest = @factors.sizes.first() else panic("the leader's gears are in the box")
+  share = min((leader.total_teeth() - @pairs * smallest).ceil_div(@pairs), max_teeth)
+  power(Teeth.of(share) else panic("the leader has this many pairs"), @pairs)
 }

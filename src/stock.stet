@@ -6,7 +6,7 @@ import ./train { Pairs, Product, Side, Teeth, Train, max_pairs, max_teeth }
 pub type Stock {
   pub readonly copies: List<Size>,  // how many gears the box has of each size, by their teeth
   pub readonly sizes: List<Teeth>,  // each size that it has, once, smallest first
-}
+} where sizes.size <= max_teeth
   claim @copies.size == max_teeth + 1
 
 pub fn Stock.new(gears: [Teeth]) -> Stock {
@@ -21,6 +21,8 @@ pub fn Stock.new(gears: [Teeth]) -> Stock {
   var sizes = List<Teeth>()
   sizes.reserve(min(gears.size, largest))
   for size in 1..=largest {
+    invariant sizes.size < size
+
     if copies[size] > 0 { sizes.push(Teeth(size)) }
   }
 

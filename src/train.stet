@@ -14,6 +14,15 @@ pub type Pairs = Int where 1 <= it <= max_pairs
 pub type Product = u32 where it >= 1
 pub type Turns = Int where it >= 1
 
+// Returns the product of this many gears of one size.
+pub inline fn power(size: Teeth, gears: Pairs) -> Product {
+  match gears {
+    1 => size
+    2 => u32(size) * size
+    3 => u32(size) * size * size
+  }
+}
+
 // The wanted ratio: the motor should make `motor` turns while the ornament makes `ornament`.
 pub data Ratio { motor: Turns, ornament: Turns }
 
