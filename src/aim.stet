@@ -9,13 +9,14 @@ must not panic
 
 import masks
 import ./factors { Window }
-import ./train { Product, Ratio, Teeth, max_teeth }
+import ./train { Product, Ratio, Teeth, exact_gap, max_teeth, order_is_transitive }
 
 const lanes = 16
 pub const block_size = 4 * lanes
 
 // A ratio of two products, in units of 2^-60. No such ratio is as much as 2^32.
 const point = 60
+const one: i128 = 1 << point
 const most: i128 = 1 << (point + 32)
 type Fixed = i128 where 0 <= it <= most
 
@@ -23,6 +24,9 @@ type Fixed = i128 where 0 <= it <= most
 type Wide = i128 where 0 <= it < 1 << 96
 
 fn round_down(over: Wide, under: Wide) -> Fixed {
+  claim result * under <= over * one
+  claim result == most or over * one < (result + 1) * under
+
   if under == 0 or over / under >= 1 << 32 { return most }
 
   // This is long division, as over * 2^60 may not fit in an i128.
@@ -30,7 +34,11 @@ fn round_down(over: Wide, under: Wide) -> Fixed {
   ((over / under) << 60) + ((left / under) << 30) + ((left % under) << 30) / under
 }
 
-fn round_up(over: Wide, under: Wide) -> Fixed { min(round_down(over, under) + 1, most) }
+fn round_up(over: Wide, under: Wide) -> Fixed {
+  claim result == most or over * one < result * under
+
+  min(round_down(over, under) + 1, most)
+}
 
 // The small side is the drivers if the ornament should turn no faster than the motor.
 pub fn drivers_are_small(wanted: Ratio) -> Bool { wanted.motor >= wanted.ornament }
@@ -38,27 +46,82 @@ pub fn drivers_are_small(wanted: Ratio) -> Bool { wanted.motor >= wanted.ornamen
 // The wanted value of large / small, and the bounds on it for a train that could win or tie.
 pub type Aim { low: Fixed, center: Fixed, high: Fixed }
 
+spec fn Aim.admits(self, small: Int, large: Int) -> Bool {
+  small * @low <= large * one and large * one <= small * @high
+}
+
 // The aim to use until there's a leader.
 pub fn Aim.everything(wanted: Ratio) -> Aim {
+  claim every small: Product, large: Product { result.admits(small, large) }
+
   center = round_down(max(wanted.motor, wanted.ornament), min(wanted.motor, wanted.ornament))
   Aim { low: 0, center, high: most }
 }
 
 // Returns the aim for a leader with these products.
 pub fn Aim.around(self, wanted: Ratio, leader_drivers: Product, leader_driven: Product) -> Aim {
+  // It admits every train that keeps time at least as well as the leader.
+  claim every drivers: Product, driven: Product {
+    if exact_gap(wanted, drivers, driven) * leader_drivers
+        <= exact_gap(wanted, leader_drivers, leader_driven) * drivers {
+      if drivers_are_small(wanted) {
+        result.admits(drivers, driven)
+      } else {
+        result.admits(driven, drivers)
+      }
+    }
+  }
+
   gap = wanted.gap(leader_drivers, leader_driven)
   middle = i128(leader_drivers) * wanted.motor
   under = i128(leader_drivers) * wanted.ornament
   (fastest, slowest) = (max(middle - gap, 0), middle + gap)
-  if drivers_are_small(wanted) {
-    Aim { ..self, low: round_down(fastest, under), high: round_up(slowest, under) }
-  } else {
-    Aim { ..self, low: round_down(under, slowest), high: round_up(under, fastest) }
+  prove every drivers: Product, driven: Product {
+    if exact_gap(wanted, drivers, driven) * leader_drivers <= gap * drivers {
+      fastest * drivers <= driven * under and driven * under <= slowest * drivers
+    }
   }
+
+  if drivers_are_small(wanted) {
+    @between((fastest, under), (slowest, under))
+  } else {
+    @between((under, slowest), (under, fastest))
+  }
+}
+
+// Each bound is a numerator and a denominator. The upper one's denominator is 0 if there's no
+// limit.
+fn Aim.between(self, low: (Wide, Wide), high: (Wide, Wide)) -> Aim {
+  proved require low.1 > 0
+  claim every small: Product, large: Product {
+    if low.0 * small <= large * low.1 and large * high.1 <= high.0 * small {
+      result.admits(small, large)
+    }
+  }
+
+  aim = Aim { ..self, low: round_down(low.0, low.1), high: round_up(high.0, high.1) }
+  prove every small: Product, large: Product {
+    if low.0 * small <= large * low.1 and large * high.1 <= high.0 * small {
+      aim.admits(small, large)
+    }
+  } by {
+    if low.0 * small <= large * low.1 and large * high.1 <= high.0 * small {
+      order_is_transitive(aim.low, one, low.0, low.1, large, small)
+      if aim.high < most {
+        order_is_transitive(large, small, high.0, high.1, aim.high, one)
+      }
+    }
+  }
+
+  aim
 }
 
 // Returns the large products, up to a limit, that could win or tie with this small one.
 pub inline fn Aim.window(self, small: Product, most_large: Product) -> Window {
+  claim every large: Product {
+    (result.low <= large <= result.high) == (@admits(small, large) and large <= most_large)
+  }
+
   low = (small * @low + ((1 << point) - 1)) >> point
   high = min((small * @high) >> point, most_large)
   if low > high { Window { low: 1, high: 0 } } else { Window { low: u32(low), high: u32(high) } }
@@ -71,6 +134,10 @@ pub fn Aim.ideal(self, small: Product, window: Window) -> u32 {
 
 // No small product above this can win or tie, if no large one is above `most_large`.
 pub fn Aim.most_small(self, most_large: Product) -> u32 {
+  claim every small: Product, large: Product {
+    if @admits(small, large) and large <= most_large { small <= result }
+  }
+
   if @low == 0 { return u32.max_value() }
   u32(min((i128(most_large) << point) / @low, u32.max_value()))
 }
@@ -84,10 +151,39 @@ pub const padding = max_teeth * max_teeth + 1
 // as the upper one's fractional part and how far apart they are.
 pub type Row { gear: Teeth, step: u32, spread: u32 }
 
+// Whether the low 32 bits of the cross product are small enough for some large product to match.
+spec fn Row.admits(self, rest: Int) -> Bool { rest * @step % (1 << 32) <= rest * @spread }
+
 pub inline fn Aim.row(self, gear: Teeth) -> Row {
+  claim every rest: Rest, large: Product {
+    if @admits(rest * gear, large) { result.admits(rest) }
+  }
+
   low = (gear * @low) >> (point - 32)
   high = ((gear * @high) >> (point - 32)) + 1
-  Row { gear, step: u32.wrap(high), spread: u32(min((high - low).abs(), u32.max_value())) }
+  row = Row { gear, step: u32.wrap(high), spread: u32(min((high - low).abs(), u32.max_value())) }
+  prove every rest: Rest, large: Product {
+    if @admits(rest * gear, large) { row.admits(rest) }
+  } by {
+    if @admits(rest * gear, large) {
+      prove rest * low * (1 << 28) <= rest * gear * @low
+      prove rest * gear * @high <= rest * high * (1 << 28)
+      low_bits_are_small(rest, large, low, high)
+    }
+  }
+
+  row
+}
+
+// If a multiple of 2^32 lies between two numbers, the upper one is no further above a multiple than
+// it is above the lower one.
+proof fn low_bits_are_small(rest: Int, large: Int, low: Int, high: Int) {
+  require rest > 0, large > 0, rest * low <= large * (1 << 32) <= rest * high
+  claim low <= high
+  claim rest * (high % (1 << 32)) % (1 << 32) <= rest * (high - low)
+
+  spec wraps = rest * (high / (1 << 32))
+  prove rest * (high % (1 << 32)) == rest * high - wraps * (1 << 32)
 }
 
 // Screens the small sides that have this row's gear, and whose other gears have these products.
@@ -135,10 +231,19 @@ inline fn Row.tolerance(self, block: [Rest], most_rest: u32) -> u32 {
 
 inline fn Row.passes_any(self, block: [Rest], most_rest: u32) -> Bool {
   require block.size == block_size
+  claim every at in 0..block_size {
+    if block[at] <= min(block[block_size - 1], most_rest) and @admits(block[at]) { result }
+  }
 
   var least = [u32.max_value(); lanes]
   for start in 0..block_size by lanes {
-    for lane in 0..lanes { least[lane] = min(least[lane], block[start + lane] *% @step) }
+    invariant every at in 0..start { least[at % lanes] <= block[at] *% @step }
+
+    for lane in 0..lanes {
+      invariant every at in 0..start + lane { least[at % lanes] <= block[at] *% @step }
+
+      least[lane] = min(least[lane], block[start + lane] *% @step)
+    }
   }
 
   tolerance = @tolerance(block, most_rest)
@@ -147,6 +252,11 @@ inline fn Row.passes_any(self, block: [Rest], most_rest: u32) -> Bool {
 
 inline fn Row.passed(self, block: [Rest], most_rest: u32) -> u64 {
   require block.size == block_size
+  claim every at in 0..block_size {
+    if block[at] <= min(block[block_size - 1], most_rest) and @admits(block[at]) {
+      has_bit(result, at)
+    }
+  }
 
   tolerance = @tolerance(block, most_rest)
   var passed: u64 = 0

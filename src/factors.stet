@@ -106,11 +106,30 @@ inline fn Block.with_multiple_in(self, window: Window) -> u16 {
   masks.bitmask_x16(lane => remainder(window.high, @sizes[lane], @reciprocals[lane]) <= width)
 }
 
-// Vectors can't divide, so this multiplies. The quotient that it gets is right or one too small.
+// Vectors can't divide, so this multiplies. The quotient that it gets is right or one too small, so
+// only the last subtraction can wrap, which it does if the remainder is already right.
 inline fn remainder(number: u32, size: u32, reciprocal: u32) -> u32 {
+  claim if size > 0 and reciprocal == u32.max_value() / size { result == number % size }
+
   quotient = u32((u64(number) * reciprocal) >> 32)
+  proof if size > 0 and reciprocal == u32.max_value() / size {
+    estimate_is_close(number, size, reciprocal, quotient)
+  }
+
   left = number -% quotient *% size
   min(left, left -% size)
+}
+
+proof fn estimate_is_close(number: Int, size: Int, reciprocal: Int, quotient: Int) {
+  require 0 <= number < 1 << 32, 0 < size, reciprocal == ((1 << 32) - 1) / size
+  require quotient == number * reciprocal / (1 << 32)
+  claim 0 <= number - quotient * size < 2 * size
+
+  prove (1 << 32) - size <= reciprocal * size < 1 << 32
+  prove number * ((1 << 32) - size) <= number * reciprocal * size <= number * (1 << 32)
+  prove quotient * size * (1 << 32) <= number * reciprocal * size
+  prove number * reciprocal * size < (quotient + 1) * size * (1 << 32)
+  prove number * size < size * (1 << 32)
 }
 
 // Returns those of the first `count` sizes that are in the window.

@@ -6,7 +6,7 @@
 must not panic
 
 import masks
-import ./train { Product, Ratio, exact_gap }
+import ./train { Product, Ratio, exact_gap, order_is_transitive }
 
 pub const block_size = 16
 
@@ -74,12 +74,6 @@ pub fn Band.around(wanted: Ratio, leader_drivers: Product, leader_driven: Produc
   }
 
   band
-}
-
-// If a / b <= c / d and c / d <= e / f, then a / b <= e / f.
-proof fn order_is_transitive(a: Int, b: Int, c: Int, d: Int, e: Int, f: Int) {
-  require b >= 0, d > 0, f >= 0, a * d <= c * b, c * f <= e * d
-  claim a * f <= e * b
 }
 
 spec fn Band.admits(self, drivers: Product, driven: Product) -> Bool {

@@ -96,6 +96,12 @@ pub spec fn is_closer(a: Train, b: Train, wanted: Ratio) -> Bool {
     < exact_gap(wanted, b_drivers, product_of(b.driven.gears())) * a_drivers
 }
 
+// If a / b <= c / d and c / d <= e / f, then a / b <= e / f.
+pub proof fn order_is_transitive(a: Int, b: Int, c: Int, d: Int, e: Int, f: Int) {
+  require b >= 0, d > 0, f >= 0, a * d <= c * b, c * f <= e * d
+  claim a * f <= e * b
+}
+
 // Returns whether this train should win over the other. The smaller timing error always does.
 pub fn Train.beats(self, other: Train, wanted: Ratio) -> Bool {
   claim if is_closer(self, other, wanted) { result }
