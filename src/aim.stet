@@ -76,6 +76,8 @@ pub fn Aim.around(self, wanted: Ratio, leader_drivers: Product, leader_driven: P
   middle = i128(leader_drivers) * wanted.motor
   under = i128(leader_drivers) * wanted.ornament
   (fastest, slowest) = (max(middle - gap, 0), middle + gap)
+
+  // Such a train's driven / drivers lies between fastest / under and slowest / under.
   prove every drivers: Product, driven: Product {
     if exact_gap(wanted, drivers, driven) * leader_drivers <= gap * drivers {
       fastest * drivers <= driven * under and driven * under <= slowest * drivers
@@ -165,11 +167,7 @@ pub inline fn Aim.row(self, gear: Teeth) -> Row {
   prove every rest: Rest, large: Product {
     if @admits(rest * gear, large) { row.admits(rest) }
   } by {
-    if @admits(rest * gear, large) {
-      prove rest * low * (1 << 28) <= rest * gear * @low
-      prove rest * gear * @high <= rest * high * (1 << 28)
-      low_bits_are_small(rest, large, low, high)
-    }
+    if @admits(rest * gear, large) { low_bits_are_small(rest, large, low, high) }
   }
 
   row
@@ -181,9 +179,6 @@ proof fn low_bits_are_small(rest: Int, large: Int, low: Int, high: Int) {
   require rest > 0, large > 0, rest * low <= large * (1 << 32) <= rest * high
   claim low <= high
   claim rest * (high % (1 << 32)) % (1 << 32) <= rest * (high - low)
-
-  spec wraps = rest * (high / (1 << 32))
-  prove rest * (high % (1 << 32)) == rest * high - wraps * (1 << 32)
 }
 
 // Screens the small sides that have this row's gear, and whose other gears have these products.

@@ -125,11 +125,7 @@ proof fn estimate_is_close(number: Int, size: Int, reciprocal: Int, quotient: In
   require quotient == number * reciprocal / (1 << 32)
   claim 0 <= number - quotient * size < 2 * size
 
-  prove (1 << 32) - size <= reciprocal * size < 1 << 32
   prove number * ((1 << 32) - size) <= number * reciprocal * size <= number * (1 << 32)
-  prove quotient * size * (1 << 32) <= number * reciprocal * size
-  prove number * reciprocal * size < (quotient + 1) * size * (1 << 32)
-  prove number * size < size * (1 << 32)
 }
 
 // Returns those of the first `count` sizes that are in the window.

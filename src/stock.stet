@@ -21,8 +21,6 @@ pub fn Stock.new(gears: [Teeth]) -> Stock {
   var sizes = List<Teeth>()
   sizes.reserve(min(gears.size, largest))
   for size in 1..=largest {
-    invariant sizes.size < size
-
     if copies[size] > 0 { sizes.push(Teeth(size)) }
   }
 
