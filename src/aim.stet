@@ -1,10 +1,11 @@
 // The screen that rules out a side together with every train that it could be part of.
 //
-// Call a train's side with the smaller product its small side, and the other its large side. The
-// train can only win if large / small lies between two bounds, which a good leader brings so close
-// that there's seldom a whole number between small * low and small * high. Cross-multiplying shows
-// that: with a denominator of 2^32, the large product only affects the bits above the 32nd, so one
-// multiplication in a 32-bit lane stands for every large product at once.
+// A train's small side is the one that needs the smaller product for the wanted ratio, and the
+// other is its large side. The train can only win if large / small lies between two bounds, which a
+// good leader brings so close that there's seldom a whole number between small * low and
+// small * high. Cross-multiplying shows whether there is. With a denominator of 2^32, the large
+// product doesn't affect the low 32 bits, so one wrapping multiplication in a vector lane stands
+// for every large product at once.
 must not panic
 
 import masks
@@ -124,7 +125,7 @@ pub inline fn Aim.window(self, small: Product, most_large: Product) -> Window {
     (result.low <= large <= result.high) == (@admits(small, large) and large <= most_large)
   }
 
-  low = (small * @low + ((1 << point) - 1)) >> point
+  low = (small * @low + (one - 1)) >> point
   high = min((small * @high) >> point, most_large)
   if low > high { Window { low: 1, high: 0 } } else { Window { low: u32(low), high: u32(high) } }
 }

@@ -19,7 +19,7 @@ pub fn best_train(gears: [Teeth], wanted: Ratio) -> Train? {
   var contest = Contest(Stock(gears), wanted)
 
   // The sweep takes about the same time on any box with this many sizes. A budget of one step for
-  // every two of its sides is a small share of that.
+  // every two of its sides adds about a fifth to that, if the sieve gives up.
   sizes = contest.stock.sizes.size
   search(edit contest, sizes * sizes * sizes / 12)
   contest.leader

@@ -13,3 +13,8 @@ expect_ratio() {
 expect_ratio 1h 2h 2:1
 expect_ratio 1s 1000000w 16974593:512  # 257^3 : 8^3
 expect_ratio 1000000w 1s 512:16974593
+
+# The largest box has every size. The first answer came from the sweep, before there was a sieve.
+box="$(seq 1625) $(seq 1625) $(seq 1625)"
+expect_ratio 1h 3.14159265358979h 3738205427:1189907744
+expect_ratio 1s 1000000w 4291015625:1  # 1625^3 : 1
