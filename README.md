@@ -28,23 +28,42 @@ pregnancy, school term or any other period. It prints the closest train and its 
   numerator or denominator, in lowest terms, is 2^63 or more. Bad input exits with 2.
 
 ## How it works
-Every choice of one, two or three gears is sorted by its tooth product. For each choice of drivers,
-vector instructions cross-multiply 16 trains at once with the wanted ratio, less and plus the best
-error so far. Trains inside that band are compared exactly in 128 bits, and the sorted order rules
-out the blocks on either side unseen.
+A train's timing depends only on the tooth products of its two sides, the drivers and the driven
+gears. There are two searches, which give the same train. Both screen trains by cross-multiplying
+in vector instructions, and compare the promising ones exactly in 128 bits.
 
-Forty gears, or 77 million trains, take about 2 ms. Time and memory grow with the cube of the number
-of different sizes: 200 took 0.3 s and 22 MB, and 900 took up to 52 s and 1.9 GB.
+- **The sieve** goes first. It takes each product that the smaller side could have, and
+  cross-multiplies it with the wanted ratio, less and plus the best error so far. One vector lane
+  shows whether any whole number is close enough to be the other side's product, and so screens all
+  the trains with that side. The few numbers that are close enough are split into the box's gears.
+- **The sweep** takes over if that goes slowly, as it does where the box's products lie far apart.
+  It sorts every choice of one, two or three gears by product, and screens 16 trains at once for
+  each choice of drivers. The order rules out the blocks on either side unseen.
+
+| Box | Time for a run | Memory |
+|-|-|-|
+| Forty gears, or 77 million trains | under 1 ms | under 1 MB |
+| 800 gears in 400 sizes, for a moon, a pregnancy or a term | 0.3 to 0.8 ms | under 1 MB |
+| All 1625 sizes, for a ratio of 3.14159265358979 | 30 ms | 2.3 MB |
+| All 1625 sizes, for a ratio of 2.0000000001, which most sides tie for | 4 s | 5 MB |
+
+About 0.3 ms of a run with 800 gears goes on starting the process and getting its arguments. If the
+sweep takes over, time and memory grow with the cube of the number of different sizes: by itself it
+takes 0.4 to 2 s and 169 MB for 400 sizes, and at least 37 s and 11 GB for all 1625. The sieve's
+attempt adds about a fifth to that time.
 
 ## What's checked
 Proved, for every input:
 - The search never returns a train that uses more copies of a gear than the box holds.
 - When two trains are compared, the one with the smaller true timing error wins.
-- The screen passes every train that it's given which keeps time as well as the best so far.
-- The screen and the comparison can't overflow on any gears and ratio that are accepted.
+- The sweep's screen passes every train that it's given which keeps time as well as the best so far.
+- The sieve's screen passes every side of such a train, in a block that it's given in rising order.
+  The range that it works out for the other side's product then includes that train's.
+- Neither screen nor the comparison can overflow on any gears and ratio that are accepted.
 
 Only tested:
 - That the search as a whole finds the winner, which includes listing the choices, skipping blocks
-  and breaking ties. It's compared with plain exhaustive searches in exact fractions, on generated
-  boxes and on one of forty gears. The tests' scripts need Python 3.
+  and repeats, splitting products into gears, handing over to the sweep and breaking ties. It's
+  compared with plain exhaustive searches in exact fractions, on generated boxes and on one of forty
+  gears. On larger boxes the sieve is compared with the sweep. The tests' scripts need Python 3.
 - Reading the command line, refusing numbers that are too large, the report, and the speed.
