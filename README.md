@@ -58,7 +58,8 @@ Proved, for every input:
 - When two trains are compared, the one with the smaller true timing error wins.
 - The sweep's screen passes every train that it's given which keeps time as well as the best so far.
 - The sieve's screen passes every side of such a train, in a block that it's given in rising order.
-  The range that it works out for the other side's product then includes that train's.
+  The range that it works out for the other side's product then includes that train's, unless it's
+  above a limit that the search passes in. Choosing that limit is only tested.
 - Neither screen nor the comparison can overflow on any gears and ratio that are accepted.
 
 Only tested:
