@@ -9,8 +9,8 @@
 must not panic
 
 import masks
-import ./factors { Window }
 import ./train { Product, Ratio, Teeth, exact_gap, max_teeth, order_is_transitive }
+import ./window { Window }
 
 const lanes = 16
 pub const block_size = 4 * lanes

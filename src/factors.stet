@@ -5,15 +5,12 @@ import masks
 import ./budget { Budget }
 import ./stock { Stock }
 import ./train { Pairs, Side, Teeth, max_teeth, power }
+import ./window { Window }
 
 const lanes = 16
 
-// The tooth products from `low` to `high`, both included. It's empty if `low` is the greater.
-pub data Window { low: u32, high: u32 }
-
 pub type Factors {
   pub readonly sizes: List<Teeth>,  // each size once, smallest first
-  ranks: List<u16>,                 // for each number up to the largest size, how many are smaller
   blocks: List<Block>,
 } where sizes.size <= blocks.size * lanes
 
@@ -23,9 +20,6 @@ data Block { sizes: [u32; lanes], reciprocals: [u32; lanes] }
 pub fn Factors.new(take sizes: List<Teeth>) -> Factors {
   require sizes.size <= max_teeth
 
-  var ranks = List<u16>()
-  for rank, size in sizes { ranks.grow_to(size + 1, u16(rank)) }
-
   empty = Block { sizes: [1; lanes], reciprocals: [u32.max_value(); lanes] }
   var blocks = List.filled(sizes.size.ceil_div(lanes), empty)
   for rank, size in sizes {
@@ -34,7 +28,7 @@ pub fn Factors.new(take sizes: List<Teeth>) -> Factors {
     block.reciprocals[rank % lanes] = u32.max_value() / size
   }
 
-  Factors { sizes, ranks, blocks }
+  Factors { sizes, blocks }
 }
 
 // Replaces `found` with each side of this many gears that the box can build, and whose product is
@@ -50,13 +44,13 @@ pub simd fn Factors.find_sides(
   found.clear()
   all = @sizes.size
   match pairs {
-    1 => for a in @sizes_in(window, all) { keep(stock, [a], edit found, edit budget) }
-    2 => @each_largest(window, 2, all, edit budget, (b, count, rest, edit left) => {
-      for a in @sizes_in(rest, count) { keep(stock, [a, b], edit found, edit left) }
+    1 => for a in stock.sizes_in(window) { keep(stock, [a], edit found, edit budget) }
+    2 => @each_largest(window, 2, all, edit budget, (b, _, rest, edit left) => {
+      for a in stock.sizes_in(rest.up_to(b)) { keep(stock, [a, b], edit found, edit left) }
     })
     3 => @each_largest(window, 3, all, edit budget, (c, below, pair, edit outer) => {
-      @each_largest(pair, 2, below, edit outer, (b, count, rest, edit left) => {
-        for a in @sizes_in(rest, count) { keep(stock, [a, b, c], edit found, edit left) }
+      @each_largest(pair, 2, below, edit outer, (b, _, rest, edit left) => {
+        for a in stock.sizes_in(rest.up_to(b)) { keep(stock, [a, b, c], edit found, edit left) }
       })
     })
   }
@@ -89,8 +83,7 @@ inline fn Factors.each_largest<E>(
       if rank >= end { break }
       budget.spend(1)
       size = @sizes[rank]
-      rest = Window { low: window.low.ceil_div(size), high: window.high / size }
-      visit(size, rank + 1, rest, edit budget)
+      visit(size, rank + 1, window.divided_by(size), edit budget)
       divisors = masks.clear_first_set_bit(divisors)
     }
 
@@ -126,14 +119,4 @@ proof fn estimate_is_close(number: Int, size: Int, reciprocal: Int, quotient: In
   claim 0 <= number - quotient * size < 2 * size
 
   prove number * ((1 << 32) - size) <= number * reciprocal * size <= number * (1 << 32)
-}
-
-// Returns those of the first `count` sizes that are in the window.
-inline fn Factors.sizes_in(self, window: Window, count: Size) -> [Teeth] {
-  end = min(@rank(Int(window.high) + 1), count)
-  @sizes[min(@rank(window.low), end)..end]
-}
-
-inline fn Factors.rank(self, number: Size) -> Size {
-  if number < @ranks.size { @ranks[number] } else { @sizes.size }
 }

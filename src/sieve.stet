@@ -6,9 +6,10 @@ import masks
 import ./aim { Aim, Rest, block_size, drivers_are_small, padding }
 import ./budget { Budget }
 import ./contest { Contest }
-import ./factors { Factors, Window }
+import ./factors { Factors }
 import ./recent { Recent }
 import ./train { Pairs, Product, Side, Teeth, Train, max_pairs, max_teeth, power }
+import ./window { Window }
 
 // Enters every train that could win, unless that takes more than this many steps.
 pub fn sieve(edit contest: Contest, steps: Size) {

@@ -2,10 +2,12 @@
 must only panic explicitly
 
 import ./train { Pairs, Product, Side, Teeth, Train, max_pairs, max_teeth }
+import ./window { Window }
 
 pub type Stock {
   pub readonly copies: List<Size>,  // how many gears the box has of each size, by their teeth
   pub readonly sizes: List<Teeth>,  // each size that it has, once, smallest first
+  ranks: List<u16>,                 // for each number up to the largest size, how many are smaller
 } where sizes.size <= max_teeth
   claim @copies.size == max_teeth + 1
 
@@ -24,7 +26,20 @@ pub fn Stock.new(gears: [Teeth]) -> Stock {
     if copies[size] > 0 { sizes.push(Teeth(size)) }
   }
 
-  Stock { copies, sizes }
+  var ranks = List<u16>()
+  for rank, size in sizes { ranks.grow_to(size + 1, u16(rank)) }
+
+  Stock { copies, sizes, ranks }
+}
+
+// Returns the sizes that are in the window, smallest first.
+pub inline fn Stock.sizes_in(self, window: Window) -> [Teeth] {
+  end = min(@rank(Int(window.high) + 1), @sizes.size)
+  @sizes[min(@rank(window.low), end)..end]
+}
+
+inline fn Stock.rank(self, number: Size) -> Size {
+  if number < @ranks.size { @ranks[number] } else { @sizes.size }
 }
 
 pub fn Stock.can_build(self, train: Train) -> Bool {

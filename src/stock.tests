@@ -29,3 +29,10 @@ test "the largest product only uses the copies that the box has" {
   expect stock.largest_product(3) == 70_000
   expect Stock([7, 7]).largest_product(3) is none
 }
+
+test "the sizes in a window include both of its ends" {
+  stock = Stock([7, 100, 3, 100])
+  expect stock.sizes_in(Window { low: 3, high: 7 }) == [3, 7]
+  expect stock.sizes_in(Window { low: 4, high: u32.max_value() }) == [7, 100]
+  expect stock.sizes_in(Window { low: 100, high: 3 }).is_empty()
+}

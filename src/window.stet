@@ -1,0 +1,16 @@
+// Ranges of tooth products.
+must not panic
+
+import ./train { Product }
+
+// The tooth products from `low` to `high`, both included. It's empty if `low` is the greater.
+pub data Window { low: u32, high: u32 }
+
+pub inline fn Window.up_to(self, most: u32) -> Window {
+  Window { low: @low, high: min(@high, most) }
+}
+
+// Returns the numbers whose product with this factor is in the window.
+pub inline fn Window.divided_by(self, factor: Product) -> Window {
+  Window { low: @low.ceil_div(factor), high: @high / factor }
+}
