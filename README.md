@@ -48,9 +48,9 @@ in vector instructions, and compare the promising ones exactly in 128 bits.
 | All 1625 sizes, for a ratio of 2.0000000001, which most sides tie for | 4 s | 5 MB |
 
 About 0.3 ms of a run with 800 gears goes on starting the process and getting its arguments. If the
-sweep takes over, time and memory grow with the cube of the number of different sizes: by itself it
-takes 0.4 to 2 s and 169 MB for 400 sizes, and at least 37 s and 11 GB for all 1625. The sieve's
-attempt adds about a fifth to that time.
+sweep takes over, its time grows with the cube of the number of different sizes: 0.4 to 2 s for 400
+sizes, and 40 s for 1227. The sieve's attempt adds up to a fifth to that. The sweep lists at most
+2^24 sides at once, a window of products at a time, so its memory levels off at about 400 MB.
 
 ## What's checked
 Proved, for every input:

@@ -7,6 +7,7 @@ must not panic
 
 import masks
 import ./train { Product, Ratio, exact_gap, order_is_transitive }
+import ./window { Window }
 
 pub const block_size = 16
 
@@ -78,6 +79,20 @@ pub fn Band.around(wanted: Ratio, leader_drivers: Product, leader_driven: Produc
 
 spec fn Band.admits(self, drivers: Product, driven: Product) -> Bool {
   not is_below(driven, drivers, @least_ratio) and not is_below(drivers, driven, @least_speed)
+}
+
+// Returns the driven products that could pass with drivers whose product is in this window.
+pub fn Band.driven_for(self, drivers: Window) -> Window {
+  Window {
+    low: scaled(drivers.low, @least_ratio.over, max(@least_ratio.under, 1)),
+    high: scaled(drivers.high, @least_speed.under, @least_speed.over),
+  }
+}
+
+// Returns number * over / under, rounded down, or the largest u32 if that's less.
+fn scaled(number: u32, over: u32, under: u32) -> u32 {
+  if under == 0 { return u32.max_value() }
+  u32(min(u64(number) * over / under, u32.max_value()))
 }
 
 // Each mask has a bit for each train of a block.

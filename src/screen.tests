@@ -21,3 +21,9 @@ test "nothing is too fast while the leader's error is more than the whole period
   band = Band.around(Ratio { motor: 1, ornament: 1 }, 4, 12)
   expect band.screen(4, block_from(1)) == Verdicts { too_fast: 0, too_slow: 0xf000 }
 }
+
+test "a window of drivers only reaches the driven products within the leader's error" {
+  band = Band.around(Ratio { motor: 2, ornament: 1 }, 100, 202)
+  expect band.driven_for(Window { low: 100, high: 200 }) == Window { low: 198, high: 404 }
+  expect Band.everything().driven_for(Window { low: 100, high: 200 }) == Window.everything()
+}

@@ -81,6 +81,11 @@ fn expect_plain_answer(gears: [Teeth], wanted: Ratio) {
   // A small box would seldom get far in the sieve, so try each search by itself too.
   expect answer_of(best_within(gears, wanted, 0)) == expected
   expect answer_of(best_within(gears, wanted, ample_steps)) == expected
+
+  // Nor would it need more than one window in the sweep.
+  var contest = Contest(Stock(gears), wanted)
+  sweep(edit contest, most_listed: 1 + Sim.below(20))
+  expect answer_of(contest.leader) == expected
 }
 
 test "any ratio gets the plain search's train" (

@@ -66,9 +66,9 @@ pub fn Stock.largest_product(self, gears: Pairs) -> Product? {
   none
 }
 
-// Returns each way to add one gear to one of these sides, smallest product first. A side's gears
-// stay in rising order, so that no choice of gears comes up twice.
-pub fn Stock.longer_sides(self, sides: [Side]) -> List<Side> {
+// Returns each way to add one gear to one of these sides and get a product in the window, smallest
+// product first.
+pub fn Stock.longer_sides(self, sides: [Side], window: Window) -> List<Side> {
   proved require every side in sides { side.size < max_pairs }
   claim every size in 0..max_pairs {
     if sides.all(side => side.size == size) { result.all(side => side.size == size + 1) }
@@ -76,12 +76,24 @@ pub fn Stock.longer_sides(self, sides: [Side]) -> List<Side> {
 
   var longer = List<Side>()
   for side in sides {
-    largest = side.gears().last() else 1
-    for size in @sizes[@sizes.partition_point(size => size < largest)..] {
+    for size in @next_sizes(side, window) {
       if side.copies_of(size) < @copies[size] { longer.push(side.plus(size)) }
     }
   }
 
   longer.sort_by_int(side => side.product())
   longer
+}
+
+// Returns a limit on how many sides `longer_sides` would list, without listing them.
+pub fn Stock.count_longer_sides(self, sides: [Side], window: Window) -> i128 {
+  var count: i128 = 0
+  for side in sides { count += @next_sizes(side, window).size }
+  count
+}
+
+// A side's gears stay in rising order, so that no choice of gears comes up twice.
+inline fn Stock.next_sizes(self, side: Side, window: Window) -> [Teeth] {
+  no_smaller = Window { low: side.gears().last() else 1, high: max_teeth }
+  @sizes_in(window.divided_by(side.product()).overlap(no_smaller))
 }

@@ -11,7 +11,10 @@ test "a train can't use more copies than the box has, counting both of its sides
 
 fn sides_of(gears: [Teeth], size: Int) -> List<List<Teeth>> {
   var sides: List<Side> = [Side.empty()]
-  for _ in 0..size { sides = Stock(gears).longer_sides(sides) }
+  for _ in 0..size {
+    sides = Stock(gears).longer_sides(sides, Window.everything())
+  }
+
   sides.map(side => copy side.gears())
 }
 

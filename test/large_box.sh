@@ -18,3 +18,8 @@ expect_ratio 1000000w 1s 512:16974593
 box="$(seq 1625) $(seq 1625) $(seq 1625)"
 expect_ratio 1h 3.14159265358979h 3738205427:1189907744
 expect_ratio 1s 1000000w 4291015625:1  # 1625^3 : 1
+
+# The sieve gives up on this one, and the sweep needs several windows. No ratio lies between 3 and
+# 480, so the winner is 1623 * 1624 * 1625 : 1126 * 1127 * 1128.
+box="1 $(seq 1126 1625)"
+expect_ratio 1h 10h 25494625:8520442
