@@ -102,22 +102,83 @@ pub proof fn order_is_transitive(a: Int, b: Int, c: Int, d: Int, e: Int, f: Int)
   claim a * f <= e * b
 }
 
+// The README's order of ties: fewer pairs, then fewer teeth in all, then smaller drivers, then
+// smaller driven gears.
+pub spec fn is_simpler(a: Train, b: Train) -> Bool {
+  if a.drivers.size != b.drivers.size { return a.drivers.size < b.drivers.size }
+  if teeth_of(a) != teeth_of(b) { return teeth_of(a) < teeth_of(b) }
+  if a.drivers.gears() != b.drivers.gears() { return a.drivers.gears() < b.drivers.gears() }
+  a.driven.gears() < b.driven.gears()
+}
+
+pub spec fn teeth_of(train: Train) -> Int {
+  train.drivers.gears().sum() + train.driven.gears().sum()
+}
+
+// Whether the first train should be shown in preference to the second.
+pub spec fn is_better(a: Train, b: Train, wanted: Ratio) -> Bool {
+  opaque
+  is_closer(a, b, wanted) or (not is_closer(b, a, wanted) and is_simpler(a, b))
+}
+
+// No two different trains are level, so the order of the search can't affect the winner.
+pub proof fn one_is_better(a: Train, b: Train, wanted: Ratio) {
+  claim a == b or is_better(a, b, wanted) or is_better(b, a, wanted)
+  claim not (is_better(a, b, wanted) and is_better(b, a, wanted))
+}
+
+pub proof fn better_is_transitive(a: Train, b: Train, c: Train, wanted: Ratio) {
+  require is_better(a, b, wanted), is_better(b, c, wanted)
+  claim is_better(a, c, wanted)
+
+  errors_are_ordered(a, b, c, wanted)
+  errors_are_ordered(b, c, a, wanted)
+  errors_are_ordered(c, a, b, wanted)
+  prove if is_closer(a, b, wanted) or is_closer(b, c, wanted) { is_closer(a, c, wanted) }
+  prove if is_simpler(a, b) and is_simpler(b, c) { is_simpler(a, c) }
+}
+
+proof fn errors_are_ordered(a: Train, b: Train, c: Train, wanted: Ratio) {
+  claim is_closer(b, a, wanted) or is_closer(c, b, wanted) or not is_closer(c, a, wanted)
+
+  if not is_closer(b, a, wanted) and not is_closer(c, b, wanted) {
+    order_is_transitive(
+      exact_gap(wanted, a.drivers.product(), a.driven.product()),
+      a.drivers.product(),
+      exact_gap(wanted, b.drivers.product(), b.driven.product()),
+      b.drivers.product(),
+      exact_gap(wanted, c.drivers.product(), c.driven.product()),
+      c.drivers.product(),
+    )
+  }
+}
+
 // Returns whether this train should win over the other. The smaller timing error always does.
 pub fn Train.beats(self, other: Train, wanted: Ratio) -> Bool {
   claim if is_closer(self, other, wanted) { result }
   claim if is_closer(other, self, wanted) { not result }
+  claim result == is_better(self, other, wanted)
 
   own = wanted.gap(@drivers.product(), @driven.product()) * other.drivers.product()
   others = wanted.gap(other.drivers.product(), other.driven.product()) * @drivers.product()
   if own != others { own < others } else { @wins_tie(other) }
 }
 
-// No two different trains are level here, so the order of the search can't affect the winner.
 fn Train.wins_tie(self, other: Train) -> Bool {
+  claim result == is_simpler(self, other)
+
   (@drivers.size, @total_teeth(), @drivers.gears(), @driven.gears())
     < (other.drivers.size, other.total_teeth(), other.drivers.gears(), other.driven.gears())
 }
 
-pub fn Train.total_teeth(self) -> Int { @drivers.total_teeth() + @driven.total_teeth() }
+pub fn Train.total_teeth(self) -> Int {
+  claim result == teeth_of(self)
 
-fn Side.total_teeth(self) -> Int { Int(@slots[0]) + @slots[1] + @slots[2] - (max_pairs - @size) }
+  @drivers.total_teeth() + @driven.total_teeth()
+}
+
+fn Side.total_teeth(self) -> Int {
+  claim result == @gears().sum()
+
+  Int(@slots[0]) + @slots[1] + @slots[2] - (max_pairs - @size)
+}
