@@ -2,7 +2,7 @@
 must only panic explicitly
 
 import ./stock { Stock }
-import ./train { Ratio, Train }
+import ./train { Ratio, Train, better_is_transitive, is_better, one_is_better }
 
 pub type Contest {
   pub readonly stock: Stock,
@@ -11,6 +11,23 @@ pub type Contest {
 }
   claim if @leader is some(train) { @stock.can_build(train) }
 
+// Whether the box can build this train, and it's better than the leader. A search has found the
+// winner once there's no such train.
+pub spec fn Contest.has_challenger(self, train: Train) -> Bool {
+  opaque
+  train.is_whole()
+    and train.is_rising()
+    and @stock.can_build(train)
+    and if @leader is some(leader) { is_better(train, leader, @wanted) }
+}
+
+// Whether this is the same contest as an earlier one, with a leader that's at least as good.
+pub spec fn Contest.follows(self, earlier: Contest) -> Bool {
+  @stock == earlier.stock and @wanted == earlier.wanted and every train: Train {
+    if @has_challenger(train) { earlier.has_challenger(train) }
+  }
+}
+
 pub fn Contest.new(take stock: Stock, wanted: Ratio) -> Contest {
   Contest { stock, wanted, leader: none }
 }
@@ -18,8 +35,25 @@ pub fn Contest.new(take stock: Stock, wanted: Ratio) -> Contest {
 // Makes the train the leader if it's better by exact arithmetic, and the box has its gears. Returns
 // whether it did.
 pub fn Contest.enter(edit self, train: Train) -> Bool {
+  claim if result { @leader == train } else { self == old self }
+  claim if old @leader is some(before) { not result or is_better(train, before, @wanted) }
+  claim if @stock.can_build(train) {
+    @leader is some(leader) and not is_better(train, leader, @wanted)
+  }
+
+  claim @follows(old self) and not @has_challenger(train)
+
   if @leader is some(leader) and not train.beats(leader, @wanted) { return false }
   if not @stock.can_build(train) { return false }
+  proof one_is_better(train, train, @wanted)
+  proof if @leader is some(before) {
+    prove every other: Train {
+      if is_better(other, train, @wanted) { is_better(other, before, @wanted) }
+    } by {
+      better_is_transitive(other, train, before, @wanted)
+    }
+  }
+
   @leader = train
   true
 }
@@ -31,5 +65,9 @@ pub fn Contest.has_exact_leader(self) -> Bool {
 // Returns whether the leader is exact and has at most this many pairs. A train with more could then
 // only tie, and would lose the tie.
 pub fn Contest.is_settled_by(self, pairs: Int) -> Bool {
-  @has_exact_leader() and @leader is some(train) and train.drivers.size <= pairs
+  claim every train: Train {
+    if result and @has_challenger(train) { train.drivers.size <= pairs }
+  }
+
+  @has_exact_leader() and @leader is some(leader) and leader.drivers.size <= pairs
 }

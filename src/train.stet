@@ -54,6 +54,10 @@ pub fn Side.plus(self, gear: Teeth) -> Side {
   Side { slots, size: @size + 1 }
 }
 
+pub spec fn Side.is_rising(self) -> Bool {
+  (@size < 2 or @slots[0] <= @slots[1]) and (@size < 3 or @slots[1] <= @slots[2])
+}
+
 pub fn Side.copies_of(self, size: Teeth) -> Int { @gears().count(gear => gear == size) }
 
 pub spec fn product_of(gears: [Teeth]) -> Int {
@@ -68,6 +72,14 @@ pub fn Side.product(self) -> Product {
 
 // Each driver turns the driven gear at the same position.
 pub data Train { drivers: Side, driven: Side }
+
+// Whether it has one to three drivers, and a driven gear for each.
+pub spec fn Train.is_whole(self) -> Bool {
+  1 <= @drivers.size <= 3 and @driven.size == @drivers.size
+}
+
+// The searches only try each choice of gears in this order.
+pub spec fn Train.is_rising(self) -> Bool { @drivers.is_rising() and @driven.is_rising() }
 
 pub fn Train.copies_of(self, size: Teeth) -> Int {
   @drivers.copies_of(size) + @driven.copies_of(size)
