@@ -10,30 +10,75 @@ pub type Stock {
   ranks: List<u16>,                 // for each number up to the largest size, how many are smaller
 } where sizes.size <= max_teeth
   claim @copies.size == max_teeth + 1
+  claim every size: Teeth { @sizes.has(size) == (@copies[size] > 0) }
+  claim is_rising(@sizes)
+  claim are_ranks(@ranks, @sizes)
+
+pub spec fn is_rising(sizes: [Teeth]) -> Bool {
+  every j in 0..sizes.size {
+    every i in 0..j { sizes[i] < sizes[j] }
+  }
+}
+
+spec fn are_ranks(ranks: [u16], sizes: [Teeth]) -> Bool {
+  (every size in sizes { size < ranks.size }) and every number, rank in ranks {
+    every at, size in sizes { (at < rank) == (size < number) }
+  }
+}
 
 pub fn Stock.new(gears: [Teeth]) -> Stock {
   claim every size: Teeth { result.copies[size] == gears.count(gear => gear == size) }
 
   var copies = List.filled(max_teeth + 1, Size(0)), largest: Teeth = 1
   for listed in gears {
+    invariant every size: Teeth {
+      if copies[size] > 0 { size <= largest }
+    }
+
     copies[listed] += 1
     largest = max(largest, listed)
   }
 
   var sizes = List<Teeth>()
   sizes.reserve(min(gears.size, largest))
-  for size in 1..=largest {
+  for size in 1..largest + 1 {
+    invariant is_rising(sizes) and sizes.all(smaller => smaller < size)
+    invariant every other: Teeth { sizes.has(other) == (other < size and copies[other] > 0) }
+
     if copies[size] > 0 { sizes.push(Teeth(size)) }
   }
 
-  var ranks = List<u16>()
-  for rank, size in sizes { ranks.grow_to(size + 1, u16(rank)) }
-
+  ranks = ranks_of(sizes)
   Stock { copies, sizes, ranks }
+}
+
+fn ranks_of(sizes: [Teeth]) -> List<u16> {
+  require sizes.size <= max_teeth
+  proved require is_rising(sizes)
+  claim are_ranks(result, sizes)
+
+  var ranks = List<u16>()
+  for rank, size in sizes {
+    invariant ranks.size == if rank == 0 { 0 } else { sizes[rank - 1] + 1 }
+    invariant every number, smaller in ranks {
+      every at, other in sizes { (at < smaller) == (other < number) }
+    }
+
+    ranks.grow_to(size + 1, u16(rank))
+  }
+
+  ranks
 }
 
 // Returns the sizes that are in the window, smallest first.
 pub inline fn Stock.sizes_in(self, window: Window) -> [Teeth] {
+  claim every size in result { window.has(size) }
+  claim every size: Teeth {
+    if window.has(size) and @copies[size] > 0 { result.has(size) }
+  }
+
+  claim is_rising(result)
+
   end = min(@rank(Int(window.high) + 1), @sizes.size)
   @sizes[min(@rank(window.low), end)..end]
 }
@@ -50,6 +95,8 @@ pub fn Stock.can_build(self, train: Train) -> Bool {
 }
 
 pub fn Stock.has(self, side: Side) -> Bool {
+  claim result == every size: Teeth { side.copies_of(size) <= @copies[size] }
+
   side.gears().all(size => side.copies_of(size) <= @copies[size])
 }
 
@@ -66,27 +113,107 @@ pub fn Stock.largest_product(self, gears: Pairs) -> Product? {
   none
 }
 
+// Whether a search of this window has to come up with this side.
+pub spec fn Stock.offers(self, side: Side, window: Window) -> Bool {
+  side.is_rising() and @has(side) and window.has(side.product())
+}
+
+pub spec fn are_rising(sides: [Side], gears: Int) -> Bool {
+  every side in sides { side.size == gears and side.is_rising() }
+}
+
+// Whether these sides all have this many gears, and include each one in the window that does.
+pub spec fn Stock.is_listed(self, sides: [Side], gears: Int, window: Window) -> Bool {
+  are_rising(sides, gears) and every side: Side {
+    if side.size == gears and @offers(side, window) { sides.has(side) }
+  }
+}
+
+pub spec fn is_by_product(sides: [Side]) -> Bool {
+  every j in 0..sides.size {
+    every i in 0..j { sides[i].product() <= sides[j].product() }
+  }
+}
+
 // Returns each way to add one gear to one of these sides and get a product in the window, smallest
 // product first.
 pub fn Stock.longer_sides(self, sides: [Side], window: Window) -> List<Side> {
   proved require every side in sides { side.size < max_pairs }
   claim every size in 0..max_pairs {
-    if sides.all(side => side.size == size) { result.all(side => side.size == size + 1) }
+    if @is_listed(sides, size, Window.everything()) { @is_listed(result, size + 1, window) }
   }
 
+  claim is_by_product(result)
+  claim result.size <= @count_longer_sides(sides, window)
+
   var longer = List<Side>()
-  for side in sides {
-    for size in @next_sizes(side, window) {
-      if side.copies_of(size) < @copies[size] { longer.push(side.plus(size)) }
+  for at, side in sides {
+    invariant longer.size <= sides[..at].sum(done => @next_sizes(done, window).size)
+    invariant every size in 0..max_pairs {
+      if are_rising(sides, size) { are_rising(longer, size + 1) }
     }
+
+    invariant every wanted: Side {
+      if wanted.size > 0 and @offers(wanted, window) and sides[..at].has(wanted.rest()) {
+        longer.has(wanted)
+      }
+    }
+
+    @add_longer(side, window, edit longer)
+  }
+
+  prove every wanted: Side {
+    if wanted.size > 0 and @offers(wanted, window) {
+      @offers(wanted.rest(), Window.everything()) and wanted.rest().size == wanted.size - 1
+    }
+  } by {
+    wanted.splits()
   }
 
   longer.sort_by_int(side => side.product())
   longer
 }
 
+inline fn Stock.add_longer(self, side: Side, window: Window, edit longer: List<Side>) {
+  proved require side.size < max_pairs
+  claim longer.size <= old longer.size + @next_sizes(side, window).size
+  claim if side.is_rising() and are_rising(old longer, side.size + 1) {
+    are_rising(longer, side.size + 1)
+  }
+
+  claim every kept in old longer { longer.has(kept) }
+  claim every wanted: Side {
+    if wanted.size > 0 and @offers(wanted, window) and wanted.rest() == side { longer.has(wanted) }
+  }
+
+  sizes = @next_sizes(side, window)
+  for at, size in sizes {
+    invariant longer.size <= old longer.size + at
+    invariant if side.is_rising() and are_rising(old longer, side.size + 1) {
+      are_rising(longer, side.size + 1)
+    }
+
+    invariant every kept in old longer { longer.has(kept) }
+    invariant every done in sizes[..at] {
+      if side.copies_of(done) < @copies[done] { longer.has(side.plus(done)) }
+    }
+
+    if side.copies_of(size) < @copies[size] { longer.push(side.plus(size)) }
+  }
+
+  prove every wanted: Side {
+    if wanted.size > 0 and @offers(wanted, window) and wanted.rest() == side { longer.has(wanted) }
+  } by {
+    wanted.splits()
+    prove side.copies_of(wanted.last()) < @copies[wanted.last()]
+    prove sizes.has(wanted.last())
+  }
+}
+
 // Returns a limit on how many sides `longer_sides` would list, without listing them.
 pub fn Stock.count_longer_sides(self, sides: [Side], window: Window) -> i128 {
+  claim result == sides.sum(side => @next_sizes(side, window).size)
+
   var count: i128 = 0
   for side in sides { count += @next_sizes(side, window).size }
   count
@@ -94,6 +221,13 @@ pub fn Stock.count_longer_sides(self, sides: [Side], window: Window) -> i128 {
 
 // A side's gears stay in rising order, so that no choice of gears comes up twice.
 inline fn Stock.next_sizes(self, side: Side, window: Window) -> [Teeth] {
+  claim every size in result { side.last() <= size }
+  claim every size: Teeth {
+    if side.last() <= size and @copies[size] > 0 and window.has(side.product() * size) {
+      result.has(size)
+    }
+  }
+
   no_smaller = Window { low: side.gears().last() else 1, high: max_teeth }
   @sizes_in(window.divided_by(side.product()).overlap(no_smaller))
 }

@@ -16,7 +16,7 @@ const max_listed = 1 << 24
 pub fn sweep(edit contest: Contest, most_listed: Size = max_listed) {
   var shorter: List<Side> = [Side.empty()]
   for pairs in 1..=max_pairs {
-    invariant shorter.all(side => side.size == pairs - 1)
+    invariant contest.stock.is_listed(shorter, pairs - 1, Window.everything())
 
     sweep_windows(edit contest, shorter, windows_for(contest.stock, shorter, most_listed))
     if pairs == max_pairs or contest.is_settled_by(pairs) { return }

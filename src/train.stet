@@ -48,6 +48,7 @@ pub fn Side.gears(self) -> [Teeth] { @slots[..@size] }
 pub fn Side.plus(self, gear: Teeth) -> Side {
   require @size < max_pairs
   claim result.gears() == @gears() + [gear]
+  claim result.product() == @product() * gear
 
   var slots = @slots
   slots[@size] = gear
@@ -56,6 +57,27 @@ pub fn Side.plus(self, gear: Teeth) -> Side {
 
 pub spec fn Side.is_rising(self) -> Bool {
   (@size < 2 or @slots[0] <= @slots[1]) and (@size < 3 or @slots[1] <= @slots[2])
+}
+
+// The last gear, which is the largest if they're in rising order.
+pub spec fn Side.last(self) -> Teeth { @slots[max(Int(@size) - 1, 0)] }
+
+// The side without its last gear.
+pub spec fn Side.rest(self) -> Side {
+  var slots = @slots
+  slots[max(Int(@size) - 1, 0)] = 1
+  Side { slots, size: SideSize(max(Int(@size) - 1, 0)) }
+}
+
+pub proof fn Side.splits(self) {
+  require @size > 0
+  claim @rest().size == @size - 1 and @rest().plus(@last()) == self
+  claim @product() == @rest().product() * @last()
+  claim every size: Teeth {
+    @copies_of(size) == @rest().copies_of(size) + Int(size == @last())
+  }
+
+  claim if @is_rising() { @rest().is_rising() and @rest().last() <= @last() }
 }
 
 pub fn Side.copies_of(self, size: Teeth) -> Int { @gears().count(gear => gear == size) }

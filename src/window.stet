@@ -6,6 +6,8 @@ import ./train { Product }
 // The tooth products from `low` to `high`, both included. It's empty if `low` is the greater.
 pub data Window { low: u32, high: u32 }
 
+pub spec fn Window.has(self, number: Int) -> Bool { @low <= number <= @high }
+
 pub fn Window.everything() -> Window { Window { low: 0, high: u32.max_value() } }
 
 pub inline fn Window.is_empty(self) -> Bool { @low > @high }
@@ -20,5 +22,7 @@ pub inline fn Window.up_to(self, most: u32) -> Window {
 
 // Returns the numbers whose product with this factor is in the window.
 pub inline fn Window.divided_by(self, factor: Product) -> Window {
+  claim every number: u32 { result.has(number) == @has(number * factor) }
+
   Window { low: @low.ceil_div(factor), high: @high / factor }
 }
