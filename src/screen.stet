@@ -77,12 +77,16 @@ pub fn Band.around(wanted: Ratio, leader_drivers: Product, leader_driven: Produc
   band
 }
 
-spec fn Band.admits(self, drivers: Product, driven: Product) -> Bool {
+pub spec fn Band.admits(self, drivers: Product, driven: Product) -> Bool {
   not is_below(driven, drivers, @least_ratio) and not is_below(drivers, driven, @least_speed)
 }
 
 // Returns the driven products that could pass with drivers whose product is in this window.
 pub fn Band.driven_for(self, drivers: Window) -> Window {
+  claim every product: Product, driven: Product {
+    if drivers.has(product) and @admits(product, driven) { result.has(driven) }
+  }
+
   Window {
     low: scaled(drivers.low, @least_ratio.over, max(@least_ratio.under, 1)),
     high: scaled(drivers.high, @least_speed.under, @least_speed.over),
@@ -91,6 +95,9 @@ pub fn Band.driven_for(self, drivers: Window) -> Window {
 
 // Returns number * over / under, rounded down, or the largest u32 if that's less.
 fn scaled(number: u32, over: u32, under: u32) -> u32 {
+  claim result * under <= number * over
+  claim result == u32.max_value() or number * over < (result + 1) * under
+
   if under == 0 { return u32.max_value() }
   u32(min(u64(number) * over / under, u32.max_value()))
 }
@@ -108,8 +115,36 @@ pub inline fn Band.screen(self, drivers: Product, block: [Product]) -> Verdicts 
     has_bit(result.promising(), lane) == @admits(drivers, block[lane])
   }
 
-  Verdicts {
+  // If the block is in order, its verdicts also rule out the trains that the sweep skips.
+  spec too_fast = result.too_fast.count_ones()
+  claim if block.is_sorted() and too_fast > 0 {
+    every more: Product, less: Product {
+      if more >= drivers and less <= block[too_fast - 1] { not @admits(more, less) }
+    }
+  }
+
+  claim if block.is_sorted() and result.too_slow != 0 {
+    every more: Product {
+      if more >= block[block_size - 1] { not @admits(drivers, more) }
+    }
+  }
+
+  verdicts = Verdicts {
     too_fast: masks.bitmask_x16(lane => is_below(block[lane], drivers, @least_ratio)),
     too_slow: masks.bitmask_x16(lane => is_below(drivers, block[lane], @least_speed)),
   }
+
+  spec count = verdicts.too_fast.count_ones()
+  proof has_a_high_bit(verdicts.too_fast)
+  prove if block.is_sorted() and count > 0 { is_below(block[count - 1], drivers, @least_ratio) }
+  prove if block.is_sorted() and verdicts.too_slow != 0 {
+    is_below(drivers, block[block_size - 1], @least_speed)
+  }
+
+  verdicts
+}
+
+proof fn has_a_high_bit(mask: u16) {
+  claim (mask == 0) == (mask.count_ones() == 0)
+  claim mask == 0 or any lane in 0..16 { lane + 1 >= mask.count_ones() and has_bit(mask, lane) }
 }

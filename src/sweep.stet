@@ -5,7 +5,7 @@ must only panic explicitly
 import masks
 import ./contest { Contest }
 import ./screen { Band, block_size }
-import ./stock { Stock }
+import ./stock { Stock, is_by_product }
 import ./train { Side, Train, max_pairs }
 import ./window { Window }
 
@@ -14,8 +14,16 @@ const max_listed = 1 << 24
 
 // Enters every train that could win.
 pub fn sweep(edit contest: Contest, most_listed: Size = max_listed) {
+  claim contest.follows(old contest)
+  claim every train: Train { not contest.has_challenger(train) }
+
   var shorter: List<Side> = [Side.empty()]
   for pairs in 1..=max_pairs {
+    invariant contest.follows(old contest)
+    invariant every train: Train {
+      if contest.has_challenger(train) { train.drivers.size >= pairs }
+    }
+
     invariant contest.stock.is_listed(shorter, pairs - 1, Window.everything())
 
     sweep_windows(edit contest, shorter, windows_for(contest.stock, shorter, most_listed))
@@ -24,11 +32,26 @@ pub fn sweep(edit contest: Contest, most_listed: Size = max_listed) {
   }
 }
 
+spec fn cover_all(windows: [Window]) -> Bool {
+  every product: u32 {
+    any window in windows { window.has(product) }
+  }
+}
+
 // Splits all the products into windows, so that adding a gear to these sides makes no more than
 // `most_listed` in each. A window of just one product may have more.
 fn windows_for(stock: Stock, shorter: [Side], most_listed: Size) -> List<Window> {
+  claim cover_all(result)
+
   var windows = List<Window>(), window = Window.everything()
   loop {
+    invariant window.low <= window.high
+    invariant every product: u32 {
+      if product < window.low {
+        any done in windows { done.has(product) }
+      }
+    }
+
     width = window.high - window.low
     if width > 0 and stock.count_longer_sides(shorter, window) > most_listed {
       window.high = window.low + width / 2
@@ -44,13 +67,37 @@ fn windows_for(stock: Stock, shorter: [Side], most_listed: Size) -> List<Window>
   }
 }
 
+// Whether this is a challenger, and these are all the sides that have one gear less than its own.
+spec fn extends(contest: Contest, shorter: [Side], train: Train) -> Bool {
+  contest.has_challenger(train)
+    and contest.stock.is_listed(shorter, train.drivers.size - 1, Window.everything())
+}
+
 // Tries the trains whose sides each have one gear more than one of these.
 fn sweep_windows(edit contest: Contest, shorter: [Side], windows: [Window]) {
   proved require every side in shorter { side.size < max_pairs }
+  proved require cover_all(windows)
+  claim contest.follows(old contest)
+  claim every train: Train { not extends(contest, shorter, train) }
 
-  for own in windows {
+  for own_at, own in windows {
+    invariant contest.follows(old contest)
+    invariant every train: Train {
+      if extends(contest, shorter, train) {
+        every done in windows[..own_at] { not done.has(train.drivers.product()) }
+      }
+    }
+
+    spec before = contest
     drivers = contest.stock.longer_sides(shorter, own)
-    for other in windows {
+    for other_at, other in windows {
+      invariant contest.follows(before)
+      invariant every train: Train {
+        if extends(contest, shorter, train) and own.has(train.drivers.product()) {
+          every done in windows[..other_at] { not done.has(train.driven.product()) }
+        }
+      }
+
       in_reach = band_of(contest).driven_for(own).overlap(other)
       if in_reach.is_empty() { continue }
       if other == own {
@@ -68,29 +115,87 @@ fn sweep_windows(edit contest: Contest, shorter: [Side], windows: [Window]) {
 // through promising, to too slow. Driven gears that are too fast stay so for the larger drivers
 // that follow. That leaves about one block to screen for each set of drivers.
 simd fn sweep_sides(edit contest: Contest, all_drivers: [Side], all_driven: [Side]) {
+  proved require is_by_product(all_drivers) and is_by_product(all_driven)
+  claim contest.follows(old contest)
+  claim every train: Train {
+    if all_drivers.has(train.drivers) and all_driven.has(train.driven) {
+      not contest.has_challenger(train)
+    }
+  }
+
   var products = all_driven.map(side => side.product())
   products.grow_by(block_size, u32.max_value())  // A block may run past the last side.
+  prove every j in 0..products.size {
+    every i in 0..j { products[i] <= products[j] }
+  }
 
   var band = band_of(contest), start: Size = 0
-  for drivers in all_drivers {
+  for row, drivers in all_drivers {
+    invariant contest.follows(old contest) and keeps_challengers(band, contest)
+    invariant are_beyond(contest, all_drivers, all_driven, start, row, 0)
+
     var at = start
     while at < all_driven.size {
+      invariant contest.follows(old contest) and keeps_challengers(band, contest)
+      invariant are_beyond(contest, all_drivers, all_driven, start, row, at)
+
+      prove products[at..at + block_size].is_sorted()
       verdicts = band.screen(drivers.product(), products[at..at + block_size])
+      if verdicts.too_fast != 0 { start = at + verdicts.too_fast.count_ones() }
+      prove are_beyond(contest, all_drivers, all_driven, start, row, at)
+
+      spec before = contest
       var promising = u64(verdicts.promising())
       while promising != 0 {
+        invariant contest.follows(before) and keeps_challengers(band, contest)
+        invariant every j in at..min(at + block_size, all_driven.size) {
+          if contest.has_challenger(Train { drivers, driven: all_driven[j] }) {
+            has_bit(promising, j - at)
+          }
+        }
+
         driven = all_driven.get(at + masks.first_set_bit(promising)) else break
         if contest.enter(Train { drivers, driven }) { band = band_of(contest) }
         promising = masks.clear_first_set_bit(promising)
       }
 
-      if verdicts.too_fast != 0 { start = at + verdicts.too_fast.count_ones() }
+      prove are_beyond(contest, all_drivers, all_driven, start, row, at + block_size)
       if verdicts.too_slow != 0 { break }
       at += block_size
     }
   }
 }
 
+// Picture a row for each side of drivers, and a column for each driven side. This says that no
+// challenger is in a column before `start`, or comes before this row and column in reading order.
+spec fn are_beyond(
+  contest: Contest,
+  all_drivers: [Side],
+  all_driven: [Side],
+  start: Int,
+  row: Int,
+  column: Int,
+) -> Bool {
+  every i, drivers in all_drivers {
+    every j, driven in all_driven {
+      if contest.has_challenger(Train { drivers, driven }) {
+        j >= start and (i > row or (i == row and j >= column))
+      }
+    }
+  }
+}
+
+spec fn keeps_challengers(band: Band, contest: Contest) -> Bool {
+  every train: Train {
+    if contest.has_challenger(train) {
+      band.admits(train.drivers.product(), train.driven.product())
+    }
+  }
+}
+
 fn band_of(contest: Contest) -> Band {
+  claim keeps_challengers(result, contest)
+
   leader = contest.leader else return Band.everything()
   Band.around(contest.wanted, leader.drivers.product(), leader.driven.product())
 }
