@@ -16,6 +16,9 @@ pub fn best_train(gears: [Teeth], wanted: Ratio) -> Train? {
     }
   }
 
+  // The sweep's lists are all that could fill the memory.
+  claim every Stock.longer_sides returned sides { sides.size <= 1 << 24 }
+
   var contest = Contest(Stock(gears), wanted)
 
   // The sweep takes about the same time on any box with this many sizes. A budget of one step for

@@ -219,6 +219,37 @@ pub fn Stock.count_longer_sides(self, sides: [Side], window: Window) -> i128 {
   count
 }
 
+pub proof fn Stock.count_is_limited(self, sides: [Side], window: Window) {
+  claim @count_longer_sides(sides, window) <= sides.size * max_teeth
+  claim if window.low == window.high { @count_longer_sides(sides, window) <= sides.size }
+
+  prove every side in sides { @next_sizes(side, window).size <= max_teeth }
+
+  if window.low == window.high {
+    prove every side in sides { @next_sizes(side, window).size <= 1 } by {
+      sizes = @next_sizes(side, window)
+      prove if sizes.size > 1 { side.product() * sizes[0] == side.product() * sizes[1] }
+    }
+  }
+}
+
+pub proof fn Stock.count_shrinks(self, sides: [Side], outer: Window, inner: Window) {
+  require outer.low <= inner.low, inner.high <= outer.high
+  claim @count_longer_sides(sides, inner) <= @count_longer_sides(sides, outer)
+
+  prove every side in sides {
+    @next_sizes(side, inner).size <= @next_sizes(side, outer).size
+  } by {
+    (few, many) = (inner.divided_by(side.product()), outer.divided_by(side.product()))
+    prove many.low <= few.low and few.high <= many.high
+    prove every a: Size, b: Size {
+      if a <= b { min(@rank(a), @sizes.size) <= @rank(b) }
+    } by {
+      prove if @rank(b) < @sizes.size { @sizes[@rank(b)] >= b }
+    }
+  }
+}
+
 // A side's gears stay in rising order, so that no choice of gears comes up twice.
 inline fn Stock.next_sizes(self, side: Side, window: Window) -> [Teeth] {
   claim every size in result { side.last() <= size }

@@ -6,7 +6,7 @@ import masks
 import ./contest { Contest }
 import ./screen { Band, block_size }
 import ./stock { Stock, is_by_product }
-import ./train { Side, Train, max_pairs }
+import ./train { Side, Train, max_pairs, max_teeth }
 import ./window { Window }
 
 // A side takes 8 bytes, and the sweep holds two lists of them, and a third while it sorts.
@@ -16,6 +16,9 @@ const max_listed = 1 << 24
 pub fn sweep(edit contest: Contest, most_listed: Size = max_listed) {
   claim contest.follows(old contest)
   claim every train: Train { not contest.has_challenger(train) }
+  claim every Stock.longer_sides returned sides {
+    sides.size <= max(most_listed, max_teeth * max_teeth)
+  }
 
   var shorter: List<Side> = [Side.empty()]
   for pairs in 1..=max_pairs {
@@ -25,9 +28,12 @@ pub fn sweep(edit contest: Contest, most_listed: Size = max_listed) {
     }
 
     invariant contest.stock.is_listed(shorter, pairs - 1, Window.everything())
+    invariant shorter.size
+      <= if pairs == 1 { 1 } else if pairs == 2 { max_teeth } else { max_teeth * max_teeth }
 
-    sweep_windows(edit contest, shorter, windows_for(contest.stock, shorter, most_listed))
+    sweep_windows(edit contest, shorter, most_listed)
     if pairs == max_pairs or contest.is_settled_by(pairs) { return }
+    proof contest.stock.count_is_limited(shorter, Window.everything())
     shorter = contest.stock.longer_sides(shorter, Window.everything())
   }
 }
@@ -38,14 +44,20 @@ spec fn cover_all(windows: [Window]) -> Bool {
   }
 }
 
+spec fn fits(stock: Stock, shorter: [Side], window: Window, most_listed: Int) -> Bool {
+  stock.count_longer_sides(shorter, window) <= max(most_listed, shorter.size)
+}
+
 // Splits all the products into windows, so that adding a gear to these sides makes no more than
 // `most_listed` in each. A window of just one product may have more.
 fn windows_for(stock: Stock, shorter: [Side], most_listed: Size) -> List<Window> {
   claim cover_all(result)
+  claim every window in result { fits(stock, shorter, window, most_listed) }
 
   var windows = List<Window>(), window = Window.everything()
   loop {
     invariant window.low <= window.high
+    invariant every done in windows { fits(stock, shorter, done, most_listed) }
     invariant every product: u32 {
       if product < window.low {
         any done in windows { done.has(product) }
@@ -58,6 +70,7 @@ fn windows_for(stock: Stock, shorter: [Side], most_listed: Size) -> List<Window>
       continue
     }
 
+    proof stock.count_is_limited(shorter, window)
     windows.push(window)
     if window.high == u32.max_value() { return windows }
 
@@ -74,12 +87,13 @@ spec fn extends(contest: Contest, shorter: [Side], train: Train) -> Bool {
 }
 
 // Tries the trains whose sides each have one gear more than one of these.
-fn sweep_windows(edit contest: Contest, shorter: [Side], windows: [Window]) {
+fn sweep_windows(edit contest: Contest, shorter: [Side], most_listed: Size) {
   proved require every side in shorter { side.size < max_pairs }
-  proved require cover_all(windows)
   claim contest.follows(old contest)
   claim every train: Train { not extends(contest, shorter, train) }
+  claim every Stock.longer_sides returned sides { sides.size <= max(most_listed, shorter.size) }
 
+  windows = windows_for(contest.stock, shorter, most_listed)
   for own_at, own in windows {
     invariant contest.follows(old contest)
     invariant every train: Train {
@@ -103,6 +117,7 @@ fn sweep_windows(edit contest: Contest, shorter: [Side], windows: [Window]) {
       if other == own {
         sweep_sides(edit contest, drivers, drivers)
       } else {
+        proof contest.stock.count_shrinks(shorter, other, in_reach)
         sweep_sides(edit contest, drivers, contest.stock.longer_sides(shorter, in_reach))
       }
     }
