@@ -42,6 +42,8 @@ type Search {
 // Screens the small sides in rows, one for each size that could be a side's largest gear. The rest
 // of a side only matters for its product, so sides that share that are screened as one.
 fn Search.screen_sides(edit self, edit contest: Contest) {
+  proved require @factors.sizes == contest.stock.sizes
+
   var rests = @rests()
   rests.grow_by(block_size, padding)  // A block may run past the last product.
 
@@ -107,6 +109,8 @@ fn pair_products(sizes: [Teeth], most: u32) -> List<Rest> {
 // While the leader is poor, a great many sides could beat it. So this looks outward from the ideal
 // large product, and the first sides that it finds narrow the window for the rest.
 fn Search.try_small(edit self, edit contest: Contest, small: Product) {
+  proved require @factors.sizes == contest.stock.sizes
+
   var window = @aim.window(small, @most_large)
   if window.low > window.high { return }
 

@@ -23,6 +23,11 @@ pub inline fn power(size: Teeth, gears: Pairs) -> Product {
   }
 }
 
+pub proof fn power_rises(small: Teeth, large: Teeth, gears: Pairs) {
+  require small <= large
+  claim power(small, gears) <= power(large, gears)
+}
+
 // The wanted ratio: the motor should make `motor` turns while the ornament makes `ornament`.
 pub data Ratio { motor: Turns, ornament: Turns }
 
@@ -41,6 +46,14 @@ pub inline fn Side.of(gears: [Teeth]) -> Side {
   var slots: [Teeth; max_pairs] = [1; max_pairs]
   for at, gear in gears { slots[at] = gear }
   Side { slots, size: SideSize(gears.size) }
+}
+
+// Returns the side that has this gear, and then these.
+pub inline fn Side.after(self, gear: Teeth) -> Side {
+  require @size < max_pairs
+  claim result.gears() == [gear] + @gears()
+
+  Side { slots: [gear, @slots[0], @slots[1]], size: @size + 1 }
 }
 
 pub fn Side.gears(self) -> [Teeth] { @slots[..@size] }
