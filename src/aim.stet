@@ -184,38 +184,109 @@ proof fn low_bits_are_small(rest: Int, large: Int, low: Int, high: Int) {
 
 // Screens the small sides that have this row's gear, and whose other gears have these products.
 // Replaces `promising` with the whole products of those that pass, leaving out any whose rest is
-// above `most_rest`. The rests have to be in rising order, and end with a block of greater ones.
+// above `most_rest`.
 pub simd fn Row.screen(self, rests: [Rest], most_rest: u32, edit promising: List<Product>) {
+  proved require are_padded(rests) and most_rest < padding
+  claim @has_passed(rests, most_rest, promising)
+
   promising.clear()
-  for batch in rests.chunks(64 * block_size) {
-    // Few blocks have a side that passes. Finding those first avoids a branch that's hard to
-    // predict.
-    var blocks: u64 = 0, count = 0
-    while (count + 1) * block_size <= batch.size and batch[count * block_size] <= most_rest {
-      invariant count * block_size <= batch.size
-      invariant every k in count..64 { not has_bit(blocks, k) }
+  var first: Size = 0
+  while first < rests.size {
+    invariant first <= rests.size and @has_passed(rests[..first], most_rest, promising)
 
-      block = batch[count * block_size..][..block_size]
-      blocks |= u64(@passes_any(block, most_rest)) << count
-      count += 1
+    batch = rests[first..min(first + 64 * block_size, rests.size)]
+    count = @screen_batch(batch, most_rest, edit promising)
+    if count < 64 {
+      prove every at in first + count * block_size..rests.size { rests[at] > most_rest }
+      return
     }
 
-    while blocks != 0 {
-      invariant every k in count..64 { not has_bit(blocks, k) }
+    first += batch.size
+  }
+}
 
-      block = batch[masks.first_set_bit(blocks) * block_size..][..block_size]
-      var passed = @passed(block, most_rest)
-      while passed != 0 {
-        rest = block[masks.first_set_bit(passed)]
-        if rest > most_rest { return }
-        promising.push(rest * @gear)
-        passed = masks.clear_first_set_bit(passed)
+// Whether they're in rising order, and end with a block of padding.
+pub spec fn are_padded(rests: [Rest]) -> Bool {
+  are_in_order(rests) and rests.size >= block_size and rests[rests.size - block_size] == padding
+}
+
+pub spec fn are_in_order(rests: [Rest]) -> Bool {
+  every j in 0..rests.size {
+    every i in 0..j { rests[i] <= rests[j] }
+  }
+}
+
+// Whether `promising` has each side that the row admits, of those with these rests up to a limit.
+pub spec fn Row.has_passed(self, rests: [Rest], most_rest: u32, promising: [Product]) -> Bool {
+  every rest in rests {
+    if rest <= most_rest and @admits(rest) { promising.has(rest * @gear) }
+  }
+}
+
+// Screens the whole blocks that start no higher than `most_rest`, and returns how many there were.
+inline fn Row.screen_batch(
+  self,
+  batch: [Rest],
+  most_rest: u32,
+  edit promising: List<Product>,
+) -> Int {
+  require batch.size <= 64 * block_size
+  proved require are_in_order(batch)
+  claim 0 <= result * block_size <= batch.size
+  claim (result + 1) * block_size > batch.size or batch[result * block_size] > most_rest
+  claim @has_passed(batch[..result * block_size], most_rest, promising)
+  claim every product in old promising { promising.has(product) }
+
+  // Few blocks have a side that passes. Finding those first avoids a branch that's hard to predict.
+  var blocks: u64 = 0, count = 0
+  while (count + 1) * block_size <= batch.size and batch[count * block_size] <= most_rest {
+    invariant count * block_size <= batch.size
+    invariant every k in count..64 { not has_bit(blocks, k) }
+    invariant every at in 0..count * block_size {
+      if batch[at] <= most_rest and @admits(batch[at]) { has_bit(blocks, at / block_size) }
+    }
+
+    block = batch[count * block_size..][..block_size]
+    blocks |= u64(@passes_any(block, most_rest)) << count
+    count += 1
+  }
+
+  while blocks != 0 {
+    invariant every k in count..64 { not has_bit(blocks, k) }
+    invariant every product in old promising { promising.has(product) }
+    invariant every at in 0..count * block_size {
+      if batch[at] <= most_rest and @admits(batch[at]) {
+        has_bit(blocks, at / block_size) or promising.has(batch[at] * @gear)
       }
-
-      blocks = masks.clear_first_set_bit(blocks)
     }
 
-    if count < 64 { return }
+    block = batch[masks.first_set_bit(blocks) * block_size..][..block_size]
+    @screen_block(block, most_rest, edit promising)
+    blocks = masks.clear_first_set_bit(blocks)
+  }
+
+  count
+}
+
+inline fn Row.screen_block(self, block: [Rest], most_rest: u32, edit promising: List<Product>) {
+  require block.size == block_size
+  proved require are_in_order(block)
+  claim @has_passed(block, most_rest, promising)
+  claim every product in old promising { promising.has(product) }
+
+  var passed = @passed(block, most_rest)
+  while passed != 0 {
+    invariant every product in old promising { promising.has(product) }
+    invariant every at in 0..block_size {
+      if block[at] <= most_rest and @admits(block[at]) {
+        has_bit(passed, at) or promising.has(block[at] * @gear)
+      }
+    }
+
+    rest = block[masks.first_set_bit(passed)]
+    if rest > most_rest { return }
+    promising.push(rest * @gear)
+    passed = masks.clear_first_set_bit(passed)
   }
 }
 
