@@ -102,15 +102,80 @@ pub fn Stock.has(self, side: Side) -> Bool {
 
 // Returns the product of this many of the largest gears, or none if the box has too few.
 pub fn Stock.largest_product(self, gears: Pairs) -> Product? {
+  claim every other: Side {
+    if other.size >= gears and other.is_rising() and @has(other) {
+      result is some(most) and (other.size > gears or other.product() <= most)
+    }
+  }
+
   var side = Side.empty()
-  for size in reverse @sizes {
-    for _ in 0..@copies[size] {
+  prove every other: Side, gear: Teeth {
+    if @has(other) and other.gears().has(gear) { @sizes.has(gear) }
+  }
+
+  for at, size in reverse @sizes {
+    invariant side.size < gears and @are_largest(side, if at == 0 { 0 } else { @sizes[at - 1] })
+
+    spec before = side
+    for taken in 0..@copies[size] {
+      invariant side.size < gears and side.size == before.size + taken and @are_largest(side, size)
+
       side = side.plus(size)
-      if side.size == gears { return side.product() }
+      prove @are_largest(side, size)
+      if side.size == gears {
+        prove every other: Side {
+          if other.size == gears and other.is_rising() and @has(other) {
+            other.product() <= side.product()
+          }
+        } by {
+          product_is_no_more(other, side)
+        }
+
+        return side.product()
+      }
+    }
+
+    prove every other: Side {
+      if other.is_rising() and @has(other) { from_top(other, side.size) < size }
+    } by {
+      prove other.copies_of(size) <= @copies[size]
+      prove from_top(other, before.size) <= size
     }
   }
 
   none
+}
+
+// Whether no side in the box has larger gears than these, which are listed largest first, or any
+// further gear that's above `next`.
+spec fn Stock.are_largest(self, taken: Side, next: Int) -> Bool {
+  every other: Side {
+    if other.is_rising() and @has(other) {
+      from_top(other, taken.size) <= next
+        and every place, gear in taken.gears() { from_top(other, place) <= gear }
+    }
+  }
+}
+
+// The gear that's this many places before the last, or 0 if there's none.
+spec fn from_top(side: Side, place: Int) -> Int {
+  if 0 <= place < side.size { side.gears()[side.size - 1 - place] } else { 0 }
+}
+
+proof fn product_is_no_more(other: Side, taken: Side) {
+  require other.size == taken.size
+  require every place, gear in taken.gears() { from_top(other, place) <= gear }
+  claim other.product() <= taken.product()
+
+  gears = taken.gears()
+  if gears.size >= 2 {
+    prove from_top(other, 0) * from_top(other, 1) <= gears[0] * gears[1]
+  }
+
+  if gears.size == 3 {
+    prove from_top(other, 0) * from_top(other, 1) * from_top(other, 2)
+      <= gears[0] * gears[1] * gears[2]
+  }
 }
 
 // Whether a search of this window has to come up with this side.
