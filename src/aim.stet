@@ -47,7 +47,7 @@ pub fn drivers_are_small(wanted: Ratio) -> Bool { wanted.motor >= wanted.ornamen
 // The wanted value of large / small, and the bounds on it for a train that could win or tie.
 pub type Aim { low: Fixed, center: Fixed, high: Fixed }
 
-spec fn Aim.admits(self, small: Int, large: Int) -> Bool {
+pub spec fn Aim.admits(self, small: Int, large: Int) -> Bool {
   small * @low <= large * one and large * one <= small * @high
 }
 

@@ -10,6 +10,7 @@ pub type Contest {
   pub readonly leader: Train?,
 }
   claim if @leader is some(train) { @stock.can_build(train) }
+  claim if @leader is some(train) { train.is_whole() and train.is_rising() }
 
 // Whether the box can build this train, and it's better than the leader. A search has found the
 // winner once there's no such train.
@@ -35,6 +36,7 @@ pub fn Contest.new(take stock: Stock, wanted: Ratio) -> Contest {
 // Makes the train the leader if it's better by exact arithmetic, and the box has its gears. Returns
 // whether it did.
 pub fn Contest.enter(edit self, train: Train) -> Bool {
+  proved require train.is_whole() and train.is_rising()
   claim if result { @leader == train } else { self == old self }
   claim if old @leader is some(before) { not result or is_better(train, before, @wanted) }
   claim if @stock.can_build(train) {

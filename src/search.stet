@@ -31,5 +31,9 @@ pub fn best_train(gears: [Teeth], wanted: Ratio) -> Train? {
 // The sieve is usually far quicker than the sweep, but not if the box's products lie far apart
 // around the ones that are wanted. So it only gets so many steps, and then the sweep takes over.
 fn search(edit contest: Contest, steps: Size) {
+  proved require contest.leader is none
+  claim contest.follows(old contest)
+  claim every train: Train { not contest.has_challenger(train) }
+
   sieve(edit contest, steps) catch _ { sweep(edit contest) }
 }

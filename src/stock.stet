@@ -100,6 +100,12 @@ pub fn Stock.has(self, side: Side) -> Bool {
   side.gears().all(size => side.copies_of(size) <= @copies[size])
 }
 
+pub proof fn Stock.has_both_sides(self, train: Train) {
+  require @can_build(train)
+  claim @has(train.drivers) and every gear in train.drivers.gears() { @sizes.has(gear) }
+  claim @has(train.driven) and every gear in train.driven.gears() { @sizes.has(gear) }
+}
+
 // Returns the product of this many of the largest gears, or none if the box has too few.
 pub fn Stock.largest_product(self, gears: Pairs) -> Product? {
   claim every other: Side {

@@ -5,8 +5,8 @@ must only panic explicitly
 import masks
 import ./contest { Contest }
 import ./screen { Band, block_size }
-import ./stock { Stock, is_by_product }
-import ./train { Side, Train, max_pairs, max_teeth }
+import ./stock { Stock, are_rising, is_by_product }
+import ./train { Pairs, Side, Train, max_pairs, max_teeth }
 import ./window { Window }
 
 // A side takes 8 bytes, and the sweep holds two lists of them, and a third while it sorts.
@@ -88,7 +88,10 @@ spec fn extends(contest: Contest, shorter: [Side], train: Train) -> Bool {
 
 // Tries the trains whose sides each have one gear more than one of these.
 fn sweep_windows(edit contest: Contest, shorter: [Side], most_listed: Size) {
-  proved require every side in shorter { side.size < max_pairs }
+  proved require any gears in 0..max_pairs {
+    contest.stock.is_listed(shorter, gears, Window.everything())
+  }
+
   claim contest.follows(old contest)
   claim every train: Train { not extends(contest, shorter, train) }
   claim every Stock.longer_sides returned sides { sides.size <= max(most_listed, shorter.size) }
@@ -131,6 +134,10 @@ fn sweep_windows(edit contest: Contest, shorter: [Side], most_listed: Size) {
 // that follow. That leaves about one block to screen for each set of drivers.
 simd fn sweep_sides(edit contest: Contest, all_drivers: [Side], all_driven: [Side]) {
   proved require is_by_product(all_drivers) and is_by_product(all_driven)
+  proved require any pairs: Pairs {
+    are_rising(all_drivers, pairs) and are_rising(all_driven, pairs)
+  }
+
   claim contest.follows(old contest)
   claim every train: Train {
     if all_drivers.has(train.drivers) and all_driven.has(train.driven) {

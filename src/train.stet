@@ -105,6 +105,36 @@ pub fn Side.product(self) -> Product {
   u32(@slots[0]) * @slots[1] * @slots[2]
 }
 
+// A side's product is greatest if its gears share their teeth equally.
+pub proof fn equal_shares_are_greatest(side: Side, share: Teeth) {
+  require side.size > 0, side.gears().sum() <= side.size * share
+  claim side.product() <= power(share, side.size)
+
+  if side.size == 2 { square_is_greatest(side.slots[0], side.slots[1], 2 * share) }
+  if side.size == 3 {
+    cube_is_greatest(side.slots[0], side.slots[1], side.slots[2], share)
+  }
+}
+
+proof fn square_is_greatest(a: Int, b: Int, total: Int) {
+  require a > 0, b > 0, a + b <= total
+  claim 4 * a * b <= total * total
+
+  prove 4 * a * b <= (a + b) * (a + b) <= total * total
+}
+
+proof fn cube_is_greatest(a: Int, b: Int, c: Int, share: Int) {
+  require a > 0, b > 0, c > 0, a + b + c <= 3 * share
+  claim a * b * c <= share * share * share
+
+  others = 3 * share - c
+  square_is_greatest(a, b, others)
+  prove 4 * a * b * c <= others * others * c
+  prove 4 * share * share * share - others * others * c
+    == (share - c) * (share - c) * (4 * share - c)
+  prove (share - c) * (share - c) * (4 * share - c) >= 0
+}
+
 // Each driver turns the driven gear at the same position.
 pub data Train { drivers: Side, driven: Side }
 
@@ -141,6 +171,11 @@ pub spec fn is_closer(a: Train, b: Train, wanted: Ratio) -> Bool {
   b_drivers = product_of(b.drivers.gears())
   exact_gap(wanted, a_drivers, product_of(a.driven.gears())) * b_drivers
     < exact_gap(wanted, b_drivers, product_of(b.driven.gears())) * a_drivers
+}
+
+pub proof fn same_ratio_is_no_closer(a: Train, b: Train, wanted: Ratio) {
+  require a.driven.product() * b.drivers.product() == a.drivers.product() * b.driven.product()
+  claim not is_closer(a, b, wanted)
 }
 
 // If a / b <= c / d and c / d <= e / f, then a / b <= e / f.
