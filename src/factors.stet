@@ -158,6 +158,8 @@ inline fn Factors.add_twos(
       }
     }
 
+    decreases (scan.start, scan.divisors)
+
     size = @sizes[rank]
     rest = window.divided_by(size).up_to(size)
     add_ones(stock, larger.after(size), rest, edit found, edit budget)
@@ -188,6 +190,7 @@ inline fn Factors.add_threes(
   while @next_largest(window, 3, edit scan, edit budget) is some(rank) {
     invariant scan.is_within(@sizes.size) and are_rising(found, 3)
     invariant every at, c in @sizes { scan.has_left(at) or has_threes(stock, c, window, found) }
+    decreases (scan.start, scan.divisors)
 
     size = @sizes[rank]
     largest = Side.empty().after(size)
@@ -241,6 +244,10 @@ inline fn Factors.next_largest(
   proved require scan.is_within(@sizes.size)
   claim scan.is_within(old scan.end)
   claim if succeeds and result is some(found) { found < old scan.end }
+  claim if succeeds and result is not none {
+    (scan.start, scan.divisors) < (old scan.start, old scan.divisors)
+  }
+
   claim every at, size in @sizes {
     if succeeds and (old scan).has_left(at) and may_be_largest(size, gears, window) {
       result is some(found) and (found == at or scan.has_left(at))
@@ -248,7 +255,7 @@ inline fn Factors.next_largest(
   }
 
   loop {
-    invariant scan.is_within(old scan.end)
+    invariant scan.is_within(old scan.end) and (scan == old scan or scan.start < old scan.start)
     invariant every at, size in @sizes {
       if (old scan).has_left(at) and may_be_largest(size, gears, window) { scan.has_left(at) }
     }

@@ -29,7 +29,7 @@ fn timing_error(answer: Answer, wanted: Ratio) -> (Integer, Integer) {
   (difference.abs(), drivers.mul_int(wanted.ornament))
 }
 
-fn is_better(a: Answer, b: Answer, wanted: Ratio) -> Bool {
+fn plainly_beats(a: Answer, b: Answer, wanted: Ratio) -> Bool {
   (a_over, a_under) = timing_error(a, wanted)
   (b_over, b_under) = timing_error(b, wanted)
   order = a_over.mul(b_under).compare(b_over.mul(a_under))
@@ -49,7 +49,7 @@ fn plain_search(gears: [Teeth], wanted: Ratio) -> Answer? {
           driven: driven.map(at => Int(gears[at])).sorted(),
         }
 
-        if best is some(leader) and not is_better(answer, leader, wanted) { continue }
+        if best is some(leader) and not plainly_beats(answer, leader, wanted) { continue }
         best = answer
       }
     }

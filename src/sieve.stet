@@ -488,7 +488,10 @@ fn Search.most_to_win_tie(self, contest: Contest, leader: Train) -> Product {
     }
   }
 
+  proof contest.stock.has_both_sides(leader)
   smallest = contest.stock.sizes.first() else panic("the leader's gears are in the box")
+  proof contest.stock.teeth_are_at_least(leader.drivers)
+  prove leader.driven.gears().sum() >= 1 by { cases @pairs }
   teeth = min((leader.total_teeth() - @pairs * smallest).ceil_div(@pairs), max_teeth)
   share = Teeth.of(teeth) else panic("the leader has this many pairs")
   prove every train: Train {
@@ -497,8 +500,7 @@ fn Search.most_to_win_tie(self, contest: Contest, leader: Train) -> Product {
     }
   } by {
     contest.stock.has_both_sides(train)
-    prove every gear in small_side(contest, train).gears() { gear >= smallest }
-    prove small_side(contest, train).gears().sum() >= @pairs * smallest by { cases @pairs }
+    contest.stock.teeth_are_at_least(small_side(contest, train))
     prove large_side(contest, train).gears().sum() <= @pairs * share by { cases @pairs }
     equal_shares_are_greatest(large_side(contest, train), share)
   }

@@ -106,6 +106,16 @@ pub proof fn Stock.has_both_sides(self, train: Train) {
   claim @has(train.driven) and every gear in train.driven.gears() { @sizes.has(gear) }
 }
 
+pub proof fn Stock.teeth_are_at_least(self, side: Side) {
+  require @has(side), @sizes.size > 0
+  claim side.gears().sum() >= side.size * @sizes[0]
+
+  prove every gear in side.gears() { @sizes.has(gear) }
+  prove every gear in side.gears() { gear >= @sizes[0] }
+
+  cases side.size
+}
+
 // Returns the product of this many of the largest gears, or none if the box has too few.
 pub fn Stock.largest_product(self, gears: Pairs) -> Product? {
   claim every other: Side {

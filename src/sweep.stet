@@ -64,6 +64,8 @@ fn windows_for(stock: Stock, shorter: [Side], most_listed: Size) -> List<Window>
       }
     }
 
+    decreases (u32.max_value() - window.low, window.high)
+
     width = window.high - window.low
     if width > 0 and stock.count_longer_sides(shorter, window) > most_listed {
       window.high = window.low + width / 2

@@ -135,6 +135,19 @@ proof fn cube_is_greatest(a: Int, b: Int, c: Int, share: Int) {
   prove (share - c) * (share - c) * (4 * share - c) >= 0
 }
 
+// The side that has these gears in rising order.
+pub spec fn Side.sorted(gears: [Teeth]) -> Side {
+  require 1 <= gears.size <= max_pairs
+  claim result.size == gears.size and result.is_rising() and result.product() == product_of(gears)
+  claim every size: Teeth { result.copies_of(size) == gears.count(gear => gear == size) }
+
+  if gears.size == 1 { return Side.of(gears) }
+  (a, b) = if gears[0] <= gears[1] { (gears[0], gears[1]) } else { (gears[1], gears[0]) }
+  if gears.size == 2 { return Side.of([a, b]) }
+  c = gears[2]
+  if c < a { Side.of([c, a, b]) } else if c < b { Side.of([a, c, b]) } else { Side.of([a, b, c]) }
+}
+
 // Each driver turns the driven gear at the same position.
 pub data Train { drivers: Side, driven: Side }
 
