@@ -6,19 +6,34 @@ import big { Integer }
 
 // It's always in lowest terms, with a positive denominator, so `==` compares values.
 pub type Fraction { pub readonly over: Integer, pub readonly under: Integer }
+  claim @under.value() > 0
+
+// Whether it's equal to over / under.
+pub spec fn Fraction.has_value(self, over: Int, under: Int) -> Bool {
+  under > 0 and @over.value() * under == over * @under.value()
+}
 
 pub fn Fraction.new(over: Int, under: Int = 1) -> Fraction {
+  claim result.has_value(over, under)
+
   reduced(Integer.from_int(over), Integer.from_int(under))
 }
 
 fn reduced(over: Integer, under: Integer) -> Fraction {
+  claim result.has_value(over.value(), under.value())
+
   if under.sign() <= 0 { panic("a fraction's denominator is positive") }
   common = over.magnitude.gcd(under.magnitude).to_integer()
-  Fraction { over: quotient(over, common), under: quotient(under, common) }
+  Fraction { over: exact_quotient(over, common), under: exact_quotient(under, common) }
 }
 
-fn quotient(over: Integer, under: Integer) -> Integer {
-  over.div_rounded(under, :half_even) else panic("the divisor is positive")
+// The library's gcd isn't proved, so this checks that it really divides.
+fn exact_quotient(number: Integer, divisor: Integer) -> Integer {
+  claim result.value() * divisor.value() == number.value()
+
+  division = number.div_rem_floor(divisor) else panic("the divisor is positive")
+  if not division.remainder.is_zero() { panic("a common divisor leaves no remainder") }
+  division.quotient
 }
 
 // Reads digits with an optional decimal point, such as 12, 29.53 or .5.
@@ -37,31 +52,78 @@ pub fn Fraction.sign(self) -> Int { @over.sign() }
 pub fn Fraction.abs(self) -> Fraction { Fraction { over: @over.abs(), under: @under } }
 
 pub fn Fraction.plus(self, other: Fraction) -> Fraction {
+  claim result.has_value(
+    @over.value() * other.under.value() + other.over.value() * @under.value(),
+    @under.value() * other.under.value(),
+  )
+
   reduced(@over.mul(other.under).add(other.over.mul(@under)), @under.mul(other.under))
 }
 
 pub fn Fraction.minus(self, other: Fraction) -> Fraction {
+  claim result.has_value(
+    @over.value() * other.under.value() - other.over.value() * @under.value(),
+    @under.value() * other.under.value(),
+  )
+
   @plus(Fraction { over: other.over.neg(), under: other.under })
 }
 
+// A difference doesn't depend on how the first fraction is written.
+pub proof fn Fraction.difference_is_exact(
+  self,
+  over: Int,
+  under: Int,
+  other: Fraction,
+  difference: Fraction,
+) {
+  spec a = @over.value()
+  spec b = @under.value()
+  spec c = other.over.value()
+  spec d = other.under.value()
+
+  require @has_value(over, under), difference.has_value(a * d - c * b, b * d)
+
+  claim difference.has_value(over * d - c * under, under * d)
+
+  (x, y) = (difference.over.value(), difference.under.value())
+  prove (a * d - c * b) * under == (over * d - c * under) * b
+  prove x * (b * d) * under == (a * d - c * b) * under * y
+  prove x * (under * d) * b == (over * d - c * under) * y * b
+}
+
 pub fn Fraction.times(self, other: Fraction) -> Fraction {
+  claim result.has_value(@over.value() * other.over.value(), @under.value() * other.under.value())
+
   reduced(@over.mul(other.over), @under.mul(other.under))
 }
 
 // The divisor has to be positive.
 pub fn Fraction.divided_by(self, divisor: Fraction) -> Fraction {
+  claim result.has_value(
+    @over.value() * divisor.under.value(),
+    @under.value() * divisor.over.value(),
+  )
+
   reduced(@over.mul(divisor.under), @under.mul(divisor.over))
 }
 
 // Rounds to three decimal places, or to three significant digits if that takes more, so that only
 // zero rounds to zero. Returns the digits and how many of them are after the point.
 pub fn Fraction.rounded(self) -> (Integer, Size) {
+  spec exact = @over.value() * big.power(10, result.1)
+  claim 2 * (result.0.value() * @under.value() - exact).abs() <= @under.value()
+  claim result.1 >= 3 and (@over.value() == 0 or result.0.value().abs() >= 100)
+
   var places: Size = 3, scaled = @over.mul_int(1000)
   least = @under.mul_int(100)
   while not scaled.is_zero() and scaled.abs().compare(least) < 0 {
+    invariant places >= 3 and scaled.value() == @over.value() * big.power(10, places)
+
     scaled = scaled.mul_int(10)
     places += 1
   }
 
-  (quotient(scaled, @under), places)
+  digits = scaled.div_rounded(@under, :half_even) else panic("a denominator is positive")
+  (digits, places)
 }

@@ -38,7 +38,15 @@ fn read_teeth(text: Str) -> Teeth {
   refuse("a gear of {text} teeth would overflow the arithmetic: the limit is {max_teeth}")
 }
 
+// Whether the motor's turns take just as long as the ornament's should.
+spec fn is_ratio_of(ratio: Ratio, motor: Fraction, wanted: Fraction) -> Bool {
+  ratio.motor * motor.over.value() * wanted.under.value()
+    == ratio.ornament * wanted.over.value() * motor.under.value()
+}
+
 fn wanted_ratio(motor: Fraction, wanted: Fraction) -> Ratio {
+  claim if succeeds { is_ratio_of(result, motor, wanted) }
+
   ratio = wanted.divided_by(motor)
   (some(over), some(under)) = (ratio.over.to_int(), ratio.under.to_int()) else refuse(
     "the ratio of --period to --motor would overflow the arithmetic: in lowest terms, both of its "
@@ -54,6 +62,13 @@ fn answer(
   period_text: Str,
   read_gears: fn() -> List<Teeth> fails Refusal,
 ) -> Text {
+  // The report is of the train that won, for the exact ratio of the two times that it's given.
+  claim before report.describe(shown, turn, period_shown) {
+    last search.best_train(_, ratio) returned some(winner)
+      and shown == winner
+      and is_ratio_of(ratio, turn, period_shown)
+  }
+
   motor = period.read_motor(motor_text) catch problem {
     refuse(match problem {
       :unreadable => "--motor has to be a speed such as 2.5rpm, or the time of one turn such as 12h"

@@ -7,9 +7,11 @@ import ./train { Train }
 
 // `motor` and `wanted` are the seconds that a turn of the motor takes and of the ornament should.
 pub fn describe(train: Train, motor: Fraction, wanted: Fraction) -> Text {
-  ratio = Fraction(train.driven.product(), train.drivers.product())
-  actual = motor.times(ratio)
-  drift = actual.minus(wanted)
+  // The drift that's shown is that of the train that's shown.
+  claim result.starts_with(pair_lines(train))
+  claim result.contains("Drift   {drift_text(timing_of(train, motor, wanted).drift, wanted)}\n")
+
+  Timing { ratio, actual, drift } = timing_of(train, motor, wanted)
 
   var report = pair_lines(train)
   report.add("Ratio   {ratio.over}:{ratio.under} (motor turns to ornament turns)\n")
@@ -21,6 +23,27 @@ pub fn describe(train: Train, motor: Fraction, wanted: Fraction) -> Text {
   }
 
   report
+}
+
+data Timing { ratio: Fraction, actual: Fraction, drift: Fraction }
+
+fn timing_of(train: Train, motor: Fraction, wanted: Fraction) -> Timing {
+  // A turn of the ornament takes over / under seconds.
+  spec over = motor.over.value() * train.driven.product()
+  spec under = motor.under.value() * train.drivers.product()
+  claim result.ratio.has_value(train.driven.product(), train.drivers.product())
+  claim result.actual.has_value(over, under)
+  claim result.drift.has_value(
+    over * wanted.under.value() - wanted.over.value() * under,
+    under * wanted.under.value(),
+  )
+
+  ratio = Fraction(train.driven.product(), train.drivers.product())
+  actual = motor.times(ratio)
+  prove actual.has_value(over, under)
+  drift = actual.minus(wanted)
+  proof actual.difference_is_exact(over, under, wanted, drift)
+  Timing { ratio, actual, drift }
 }
 
 fn pair_lines(train: Train) -> Text {
@@ -38,6 +61,10 @@ fn pair_lines(train: Train) -> Text {
 }
 
 fn drift_text(drift: Fraction, wanted: Fraction) -> Text {
+  claim (result == "none, the train is exact") == (drift.over.value() == 0)
+  claim if drift.over.value() > 0 { result.starts_with("{time_text(drift.abs())} slow per turn") }
+  claim if drift.over.value() < 0 { result.starts_with("{time_text(drift.abs())} fast per turn") }
+
   if drift.sign() == 0 { return "none, the train is exact" }
   direction = if drift.sign() > 0 { "slow" } else { "fast" }
   (percent, places) = drift.abs().times(Fraction(100)).divided_by(wanted).rounded()
