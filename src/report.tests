@@ -1,5 +1,6 @@
-import ./helpers { train_of }
+import ./helpers { Sizes, any_box, train_of }
 import ./period
+import ./train { Pairs }
 
 test "a report names each shaft, and says which way the train drifts" {
   expect describe(train_of([8, 10, 12], [60, 64, 91]), Fraction(60), Fraction(21_600)) == """
@@ -38,12 +39,58 @@ test "times are rounded before they're split into units" {
 
 type Positive = Int where it >= 1
 
+fn expect_rounded(shown: Fraction, exact: Fraction) {
+  error = shown.minus(exact).abs()
+  expect error.minus(Fraction(1, 2000)).sign() <= 0
+  expect error.divided_by(exact).minus(Fraction(1, 200)).sign() <= 0
+}
+
 test "a time reads back to within half a millisecond and half a percent" (
   over: Positive,
   under: Positive,
 ) {
   seconds = Fraction(over, under)
-  error = period.read_period(time_text(seconds)).minus(seconds).abs()
-  expect error.minus(Fraction(1, 2000)).sign() <= 0
-  expect error.divided_by(seconds).minus(Fraction(1, 200)).sign() <= 0
+  expect_rounded(period.read_period(time_text(seconds)), seconds)
+}
+
+fn text_between(text: Str, start: Str, end: Str) -> Text {
+  (text.cut_text(start).1 else panic("the report has each line")).cut_text(end).0
+}
+
+type Nudge = Int where -2 <= it <= 2
+
+test "each figure in a report is that of the gears that it names" (
+  kinds: (Sizes, Sizes),
+  pairs: Pairs,
+  turn: (Positive, Positive),
+  nudge: Nudge,
+  fineness: u32,
+) {
+  (drivers, driven) = (any_box(pairs, kinds), any_box(pairs, kinds))
+  var ratio = Fraction(1)
+  for at in 0..pairs { ratio = ratio.times(Fraction(driven[at], drivers[at])) }
+  motor = Fraction(turn.0, turn.1)
+  actual = motor.times(ratio)
+
+  // The train is slow by `nudge` parts in `parts`.
+  parts = Int(fineness) + 3
+  wanted = actual.times(Fraction(parts, parts + nudge))
+  drift = wanted.times(Fraction(nudge.abs(), parts))
+  report = describe(train_of(drivers, driven), motor, wanted)
+  for at in 0..pairs {
+    line = text_between(report, "Pair {at + 1}  ", "\n")
+    expect line.starts_with("{drivers[at]}-tooth") and line.contains("drives {driven[at]}-tooth")
+  }
+
+  expect text_between(report, "Ratio   ", " ") == "{ratio.over}:{ratio.under}"
+  expect_rounded(period.read_period(text_between(report, "Wanted", "per")), wanted)
+  expect_rounded(period.read_period(text_between(report, "Actual", "per")), actual)
+  expect report.contains("Note") == (drift.minus(motor.minus(wanted).abs()).sign() >= 0)
+  expect report.contains("exact") == (nudge == 0)
+  if nudge == 0 { return }
+
+  direction = if nudge > 0 { "slow" } else { "fast" }
+  expect_rounded(period.read_period(text_between(report, "Drift", direction)), drift)
+  percent = Fraction.from_decimal(text_between(report, "per turn (", "%")) else panic("no percent")
+  expect_rounded(percent, Fraction(100 * nudge.abs(), parts))
 }

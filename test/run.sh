@@ -24,5 +24,11 @@ expect_text out 'the train is exact'
 expect_exit 2 "$PROGRAM" --motor 1rph --period moon 10 1626
 expect_text err 'would overflow'
 
+# A report that can't be written has its own exit code.
+if [ -w /dev/full ]; then
+  expect_exit 3 sh -c '"$PROGRAM" --motor 1h --period 2h 10 20 > /dev/full'
+  expect_text err 'the output is incomplete'
+fi
+
 expect_exit 0 "$PROGRAM" --help
 expect_text out usage
