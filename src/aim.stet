@@ -196,10 +196,7 @@ pub simd fn Row.screen(self, rests: [Rest], most_rest: u32, edit promising: List
 
     batch = rests[first..min(first + 64 * block_size, rests.size)]
     count = @screen_batch(batch, most_rest, edit promising)
-    if count < 64 {
-      prove every at in first + count * block_size..rests.size { rests[at] > most_rest }
-      return
-    }
+    if count < 64 { return }
 
     first += batch.size
   }
@@ -242,6 +239,8 @@ inline fn Row.screen_batch(
   while (count + 1) * block_size <= batch.size and batch[count * block_size] <= most_rest {
     invariant count * block_size <= batch.size
     invariant every k in count..64 { not has_bit(blocks, k) }
+
+    // Each block so far that has a side to pass on is marked.
     invariant every at in 0..count * block_size {
       if batch[at] <= most_rest and @admits(batch[at]) { has_bit(blocks, at / block_size) }
     }
@@ -253,7 +252,6 @@ inline fn Row.screen_batch(
 
   while blocks != 0 {
     invariant every k in count..64 { not has_bit(blocks, k) }
-    invariant every product in old promising { promising.has(product) }
     invariant every at in 0..count * block_size {
       if batch[at] <= most_rest and @admits(batch[at]) {
         has_bit(blocks, at / block_size) or promising.has(batch[at] * @gear)
@@ -276,7 +274,6 @@ inline fn Row.screen_block(self, block: [Rest], most_rest: u32, edit promising: 
 
   var passed = @passed(block, most_rest)
   while passed != 0 {
-    invariant every product in old promising { promising.has(product) }
     invariant every at in 0..block_size {
       if block[at] <= most_rest and @admits(block[at]) {
         has_bit(passed, at) or promising.has(block[at] * @gear)

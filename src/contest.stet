@@ -47,7 +47,6 @@ pub fn Contest.enter(edit self, train: Train) -> Bool {
 
   if @leader is some(leader) and not train.beats(leader, @wanted) { return false }
   if not @stock.can_build(train) { return false }
-  proof one_is_better(train, train, @wanted)
   proof if @leader is some(before) {
     prove every other: Train {
       if is_better(other, train, @wanted) { is_better(other, before, @wanted) }

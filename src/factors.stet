@@ -4,7 +4,7 @@ must only panic explicitly
 import masks
 import ./budget { Budget }
 import ./stock { Stock, are_rising, is_rising }
-import ./train { Pairs, Side, Teeth, max_pairs, max_teeth, power, power_rises }
+import ./train { Pairs, Side, Teeth, max_pairs, max_teeth, power }
 import ./window { Window }
 
 const lanes = 16
@@ -33,8 +33,6 @@ pub fn Factors.new(take sizes: List<Teeth>) -> Factors {
   empty = Block { sizes: [1; lanes], reciprocals: [u32.max_value(); lanes] }
   var blocks = List.filled(sizes.size.ceil_div(lanes), empty)
   for rank, size in sizes {
-    invariant every done in 0..rank { blocks[done / lanes].holds(done % lanes, sizes[done]) }
-
     edit block = blocks[rank / lanes]
     block.sizes[rank % lanes] = size
     block.reciprocals[rank % lanes] = u32.max_value() / size
@@ -104,17 +102,11 @@ inline fn add_ones(
 
   sizes = stock.sizes_in(window)
   for at, size in sizes {
-    invariant are_rising(found, larger.size + 1)
-    invariant every kept in old found { found.has(kept) }
     invariant every a in sizes[..at] { is_kept(stock, larger.after(a), found) }
 
     budget.spend(1)
     side = larger.after(size)
     if stock.has(side) { found.push(side) }
-  }
-
-  prove every a: Teeth {
-    if stock.has(larger.after(a)) { stock.copies[a] > 0 }
   }
 }
 
@@ -143,13 +135,9 @@ inline fn Factors.add_twos(
   }
 
   var scan = Scan { start: count, end: count }
-  prove every b: Teeth, a: Teeth {
-    if a <= b and window.has(a * b) { may_be_largest(b, 2, window) }
-  }
 
   while @next_largest(window, 2, edit scan, edit budget) is some(rank) {
     invariant scan.is_within(count) and are_rising(found, larger.size + 2)
-    invariant every side in old found { found.has(side) }
     invariant every at in 0..count {
       every a: Teeth {
         if not scan.has_left(at) and a <= @sizes[at] and window.has(a * @sizes[at]) {
@@ -182,13 +170,9 @@ inline fn Factors.add_threes(
   var scan = Scan { start: @sizes.size, end: @sizes.size }
   prove every c: Teeth, b: Teeth, a: Teeth {
     if a <= b <= c and window.has(a * b * c) { may_be_largest(c, 3, window) }
-  } by {
-    prove window.divided_by(c).has(a * b)
-    prove a * b <= c * c
   }
 
   while @next_largest(window, 3, edit scan, edit budget) is some(rank) {
-    invariant scan.is_within(@sizes.size) and are_rising(found, 3)
     invariant every at, c in @sizes { scan.has_left(at) or has_threes(stock, c, window, found) }
     decreases (scan.start, scan.divisors)
 
@@ -200,7 +184,6 @@ inline fn Factors.add_threes(
         found.has(largest.after(b).after(a))
       }
     } by {
-      prove window.divided_by(size).has(a * b)
       prove stock.copies[b] > 0
       prove @sizes[..rank + 1].has(b)
     }
@@ -271,9 +254,7 @@ inline fn Factors.next_largest(
 
     end = scan.start
     if end == 0 or window.is_empty() { return none }
-    prove every size in @sizes[..end] { power(size, gears) <= power(@sizes[end - 1], gears) } by {
-      power_rises(size, @sizes[end - 1], gears)
-    }
+    prove every size in @sizes[..end] { power(size, gears) <= power(@sizes[end - 1], gears) }
 
     if power(@sizes[end - 1], gears) < window.low { return none }
     budget.spend(1)

@@ -85,11 +85,6 @@ pub proof fn Fraction.difference_is_exact(
   require @has_value(over, under), difference.has_value(a * d - c * b, b * d)
 
   claim difference.has_value(over * d - c * under, under * d)
-
-  (x, y) = (difference.over.value(), difference.under.value())
-  prove (a * d - c * b) * under == (over * d - c * under) * b
-  prove x * (b * d) * under == (a * d - c * b) * under * y
-  prove x * (under * d) * b == (over * d - c * under) * y * b
 }
 
 pub fn Fraction.times(self, other: Fraction) -> Fraction {

@@ -27,8 +27,7 @@ pub fn Recent.drop_repeats(edit self, edit products: List<Product>) {
 
   var kept: Size = 0
   for at in 0..products.size {
-    invariant kept <= at and products.size == old products.size
-    invariant every i in at..products.size { products[i] == (old products)[i] }
+    // Each product so far has been kept, unless an earlier call saw it.
     invariant every seen: Product {
       if (old products)[..at].has(seen) or @has(seen) {
         products[..kept].has(seen) or (old self).has(seen)

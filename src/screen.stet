@@ -137,9 +137,6 @@ pub inline fn Band.screen(self, drivers: Product, block: [Product]) -> Verdicts 
   spec count = verdicts.too_fast.count_ones()
   proof has_a_high_bit(verdicts.too_fast)
   prove if block.is_sorted() and count > 0 { is_below(block[count - 1], drivers, @least_ratio) }
-  prove if block.is_sorted() and verdicts.too_slow != 0 {
-    is_below(drivers, block[block_size - 1], @least_speed)
-  }
 
   verdicts
 }

@@ -102,7 +102,6 @@ proof fn needs_two_gears(gears: [Teeth], train: Train) {
 
   (a, b) = (train.drivers.gears()[0], train.driven.gears()[0])
   prove gears.count(gear => gear == a) >= 1 + Int(a == b)
-  prove gears.count(gear => gear == b) >= 1
 }
 
 // The same box gives the same train, in whatever order it's listed.

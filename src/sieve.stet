@@ -161,9 +161,6 @@ proof fn Search.rest_is_limited(self, side: Side, gear: Teeth) {
   claim side.rest().product() <= @most_small / gear
   claim side.rest().product() <= @most_rest(side.last())
 
-  side.splits()
-  prove side.rest().product() * gear <= @most_small
-  prove side.rest().product() <= side.last() * side.last()
   prove side.product() <= power(side.last(), @pairs)
 }
 
@@ -219,23 +216,13 @@ fn pair_products(sizes: [Teeth], most: u32) -> List<Rest> {
 
   var words = List.filled(most / 64 + 1, u64(0))
   for at, first in sizes {
-    invariant words.size == most / 64 + 1 and marks_only_rests(words)
-    invariant every i in 0..at { has_marked(words, sizes[i], sizes[i..], most) }
-
-    for done, second in sizes[at..] {
+    for second in sizes[at..] {
       invariant words.size == most / 64 + 1 and marks_only_rests(words)
       invariant every i in 0..at { has_marked(words, sizes[i], sizes[i..], most) }
-      invariant has_marked(words, first, sizes[at..at + done], most)
 
       product = u32(first) * second
       if product > most { break }
       mark(edit words, product)
-    }
-  }
-
-  prove every j in 0..sizes.size {
-    every i in 0..j + 1 {
-      if sizes[i] * sizes[j] <= most { is_marked(words, sizes[i] * sizes[j]) }
     }
   }
 
@@ -278,11 +265,6 @@ fn marked_rests(words: [u64]) -> List<Rest> {
   var rests = List<Rest>()
   rests.reserve(words.sum(word => word.count_ones()) + block_size)
   for at, word in words {
-    invariant are_in_order(rests) and every listed in rests { listed < at * 64 }
-    invariant every done: Rest {
-      if done < at * 64 and is_marked(words, done) { rests.has(done) }
-    }
-
     var left = word
     spec var from = 0
     while left != 0 {
@@ -294,7 +276,6 @@ fn marked_rests(words: [u64]) -> List<Rest> {
       }
 
       number = at * 64 + masks.first_set_bit(left)
-      prove is_marked(words, number)
       rests.push(Rest.of(number) else panic("each bit is a product's"))
       spec from = masks.first_set_bit(left) + 1
       left = masks.clear_first_set_bit(left)
@@ -326,7 +307,6 @@ fn Search.try_small(edit self, edit contest: Contest, small: Product) {
 
   middle = Int(@aim.ideal(small, window))
   for tries in 0..max_tries {
-    invariant contest.follows(old contest) and @pairs == old @pairs and @is_sound(contest)
     invariant every train: Train {
       if @seeks(contest, train) and small_side(contest, train).product() == small {
         tries < max_tries and window.has(large_side(contest, train).product())
@@ -339,7 +319,6 @@ fn Search.try_small(edit self, edit contest: Contest, small: Product) {
       high: u32(min(middle + reach, window.high)),
     }
 
-    prove if tries + 1 == max_tries { near == window }
     if not @try_window(edit contest, small, near) or near == window { return }
     window = @aim.window(small, @most_large)
     if window.is_empty() or (near.low <= window.low and window.high <= near.high) { return }
@@ -367,8 +346,6 @@ inline fn Search.try_window(
     if contest.has_challenger(train) {
       contest.stock.has(train.drivers) and contest.stock.has(train.driven)
     }
-  } by {
-    contest.stock.has_both_sides(train)
   }
 
   @budget.spend(1)
@@ -393,10 +370,7 @@ fn Search.enter_all(edit self, edit contest: Contest) -> Bool {
   claim if succeeds { has_entered(contest, @smalls, @larges) }
 
   var has_new_leader = false
-  for row, small in @smalls {
-    invariant contest.follows(old contest) and has_entered(contest, @smalls[..row], @larges)
-    invariant if has_new_leader { @has_leader(contest) } else { contest == old contest }
-
+  for small in @smalls {
     @budget.spend(@larges.size)
     spec before = contest
     for column, large in @larges {
@@ -488,10 +462,8 @@ fn Search.most_to_win_tie(self, contest: Contest, leader: Train) -> Product {
     }
   }
 
-  proof contest.stock.has_both_sides(leader)
   smallest = contest.stock.sizes.first() else panic("the leader's gears are in the box")
   proof contest.stock.teeth_are_at_least(leader.drivers)
-  prove leader.driven.gears().sum() >= 1 by { cases @pairs }
   teeth = min((leader.total_teeth() - @pairs * smallest).ceil_div(@pairs), max_teeth)
   share = Teeth.of(teeth) else panic("the leader has this many pairs")
   prove every train: Train {
@@ -501,7 +473,6 @@ fn Search.most_to_win_tie(self, contest: Contest, leader: Train) -> Product {
   } by {
     contest.stock.has_both_sides(train)
     contest.stock.teeth_are_at_least(small_side(contest, train))
-    prove large_side(contest, train).gears().sum() <= @pairs * share by { cases @pairs }
     equal_shares_are_greatest(large_side(contest, train), share)
   }
 

@@ -58,14 +58,7 @@ fn ranks_of(sizes: [Teeth]) -> List<u16> {
   claim are_ranks(result, sizes)
 
   var ranks = List<u16>()
-  for rank, size in sizes {
-    invariant ranks.size == if rank == 0 { 0 } else { sizes[rank - 1] + 1 }
-    invariant every number, smaller in ranks {
-      every at, other in sizes { (at < smaller) == (other < number) }
-    }
-
-    ranks.grow_to(size + 1, u16(rank))
-  }
+  for rank, size in sizes { ranks.grow_to(size + 1, u16(rank)) }
 
   ranks
 }
@@ -109,11 +102,6 @@ pub proof fn Stock.has_both_sides(self, train: Train) {
 pub proof fn Stock.teeth_are_at_least(self, side: Side) {
   require @has(side), @sizes.size > 0
   claim side.gears().sum() >= side.size * @sizes[0]
-
-  prove every gear in side.gears() { @sizes.has(gear) }
-  prove every gear in side.gears() { gear >= @sizes[0] }
-
-  cases side.size
 }
 
 // Returns the product of this many of the largest gears, or none if the box has too few.
@@ -125,9 +113,6 @@ pub fn Stock.largest_product(self, gears: Pairs) -> Product? {
   }
 
   var side = Side.empty()
-  prove every other: Side, gear: Teeth {
-    if @has(other) and other.gears().has(gear) { @sizes.has(gear) }
-  }
 
   for at, size in reverse @sizes {
     invariant side.size < gears and @are_largest(side, if at == 0 { 0 } else { @sizes[at - 1] })
@@ -137,7 +122,6 @@ pub fn Stock.largest_product(self, gears: Pairs) -> Product? {
       invariant side.size < gears and side.size == before.size + taken and @are_largest(side, size)
 
       side = side.plus(size)
-      prove @are_largest(side, size)
       if side.size == gears {
         prove every other: Side {
           if other.size == gears and other.is_rising() and @has(other) {
@@ -247,8 +231,6 @@ pub fn Stock.longer_sides(self, sides: [Side], window: Window) -> List<Side> {
     if wanted.size > 0 and @offers(wanted, window) {
       @offers(wanted.rest(), Window.everything()) and wanted.rest().size == wanted.size - 1
     }
-  } by {
-    wanted.splits()
   }
 
   longer.sort_by_int(side => side.product())
@@ -269,12 +251,6 @@ inline fn Stock.add_longer(self, side: Side, window: Window, edit longer: List<S
 
   sizes = @next_sizes(side, window)
   for at, size in sizes {
-    invariant longer.size <= old longer.size + at
-    invariant if side.is_rising() and are_rising(old longer, side.size + 1) {
-      are_rising(longer, side.size + 1)
-    }
-
-    invariant every kept in old longer { longer.has(kept) }
     invariant every done in sizes[..at] {
       if side.copies_of(done) < @copies[done] { longer.has(side.plus(done)) }
     }
@@ -286,7 +262,6 @@ inline fn Stock.add_longer(self, side: Side, window: Window, edit longer: List<S
     if wanted.size > 0 and @offers(wanted, window) and wanted.rest() == side { longer.has(wanted) }
   } by {
     wanted.splits()
-    prove side.copies_of(wanted.last()) < @copies[wanted.last()]
     prove sizes.has(wanted.last())
   }
 }
@@ -304,8 +279,6 @@ pub proof fn Stock.count_is_limited(self, sides: [Side], window: Window) {
   claim @count_longer_sides(sides, window) <= sides.size * max_teeth
   claim if window.low == window.high { @count_longer_sides(sides, window) <= sides.size }
 
-  prove every side in sides { @next_sizes(side, window).size <= max_teeth }
-
   if window.low == window.high {
     prove every side in sides { @next_sizes(side, window).size <= 1 } by {
       sizes = @next_sizes(side, window)
@@ -321,8 +294,6 @@ pub proof fn Stock.count_shrinks(self, sides: [Side], outer: Window, inner: Wind
   prove every side in sides {
     @next_sizes(side, inner).size <= @next_sizes(side, outer).size
   } by {
-    (few, many) = (inner.divided_by(side.product()), outer.divided_by(side.product()))
-    prove many.low <= few.low and few.high <= many.high
     prove every a: Size, b: Size {
       if a <= b { min(@rank(a), @sizes.size) <= @rank(b) }
     } by {

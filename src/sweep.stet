@@ -22,7 +22,6 @@ pub fn sweep(edit contest: Contest, most_listed: Size = max_listed) {
 
   var shorter: List<Side> = [Side.empty()]
   for pairs in 1..=max_pairs {
-    invariant contest.follows(old contest)
     invariant every train: Train {
       if contest.has_challenger(train) { train.drivers.size >= pairs }
     }
@@ -56,8 +55,6 @@ fn windows_for(stock: Stock, shorter: [Side], most_listed: Size) -> List<Window>
 
   var windows = List<Window>(), window = Window.everything()
   loop {
-    invariant window.low <= window.high
-    invariant every done in windows { fits(stock, shorter, done, most_listed) }
     invariant every product: u32 {
       if product < window.low {
         any done in windows { done.has(product) }
@@ -118,6 +115,18 @@ fn sweep_windows(edit contest: Contest, shorter: [Side], most_listed: Size) {
       }
 
       in_reach = band_of(contest).driven_for(own).overlap(other)
+
+      // No challenger is out of reach.
+      prove every train: Train {
+        if contest.has_challenger(train)
+            and own.has(train.drivers.product())
+            and other.has(train.driven.product()) {
+          contest.stock.offers(train.drivers, own) and contest.stock.offers(train.driven, in_reach)
+        }
+      } by {
+        contest.stock.has_both_sides(train)
+      }
+
       if in_reach.is_empty() { continue }
       if other == own {
         sweep_sides(edit contest, drivers, drivers)
@@ -155,7 +164,6 @@ simd fn sweep_sides(edit contest: Contest, all_drivers: [Side], all_driven: [Sid
 
   var band = band_of(contest), start: Size = 0
   for row, drivers in all_drivers {
-    invariant contest.follows(old contest) and keeps_challengers(band, contest)
     invariant are_beyond(contest, all_drivers, all_driven, start, row, 0)
 
     var at = start

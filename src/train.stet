@@ -23,11 +23,6 @@ pub inline fn power(size: Teeth, gears: Pairs) -> Product {
   }
 }
 
-pub proof fn power_rises(small: Teeth, large: Teeth, gears: Pairs) {
-  require small <= large
-  claim power(small, gears) <= power(large, gears)
-}
-
 // The wanted ratio: the motor should make `motor` turns while the ornament makes `ornament`.
 pub data Ratio { motor: Turns, ornament: Turns }
 
@@ -119,8 +114,6 @@ pub proof fn equal_shares_are_greatest(side: Side, share: Teeth) {
 proof fn square_is_greatest(a: Int, b: Int, total: Int) {
   require a > 0, b > 0, a + b <= total
   claim 4 * a * b <= total * total
-
-  prove 4 * a * b <= (a + b) * (a + b) <= total * total
 }
 
 proof fn cube_is_greatest(a: Int, b: Int, c: Int, share: Int) {
@@ -130,9 +123,10 @@ proof fn cube_is_greatest(a: Int, b: Int, c: Int, share: Int) {
   others = 3 * share - c
   square_is_greatest(a, b, others)
   prove 4 * a * b * c <= others * others * c
+
+  // What's left to compare differs by a square times a positive number.
   prove 4 * share * share * share - others * others * c
     == (share - c) * (share - c) * (4 * share - c)
-  prove (share - c) * (share - c) * (4 * share - c) >= 0
 }
 
 // The side that has these gears in rising order.
@@ -229,7 +223,6 @@ pub proof fn better_is_transitive(a: Train, b: Train, c: Train, wanted: Ratio) {
   errors_are_ordered(a, b, c, wanted)
   errors_are_ordered(b, c, a, wanted)
   errors_are_ordered(c, a, b, wanted)
-  prove if is_closer(a, b, wanted) or is_closer(b, c, wanted) { is_closer(a, c, wanted) }
   prove if is_simpler(a, b) and is_simpler(b, c) { is_simpler(a, c) }
 }
 
