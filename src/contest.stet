@@ -2,7 +2,7 @@
 must only panic explicitly
 
 import ./stock { Stock }
-import ./train { Ratio, Train, better_is_transitive, is_better, one_is_better }
+import ./train { Ratio, Train, better_is_transitive, is_better }
 
 pub type Contest {
   pub readonly stock: Stock,

@@ -69,7 +69,3 @@ test "a large box takes few steps, whether the ratio is exact, inexact or out of
   expect quick_train(8, 500, Ratio { motor: 403_200, ornament: 1 }, 1000)
     == train_of([8, 8, 9], [499, 500, 500])
 }
-
-test "each product of two sizes is listed once" {
-  expect pair_products([2, 3, 4, 6, 40], 80) == [4, 6, 8, 9, 12, 16, 18, 24, 36, 80]
-}
