@@ -49,22 +49,38 @@ in vector instructions, and compare the promising ones exactly in 128 bits.
 
 About 0.3 ms of a run with 800 gears goes on starting the process and getting its arguments. If the
 sweep takes over, its time grows with the cube of the number of different sizes: 0.4 to 2 s for 400
-sizes, and 40 s for 1227. The sieve's attempt adds up to a fifth to that. The sweep lists at most
-2^24 sides at once, a window of products at a time, so its memory levels off at about 400 MB.
+sizes, 40 s for 1227 and 70 s for 1527. It lists the sides a window of products at a time, so its
+memory levels off at about 400 MB.
 
 ## What's checked
-Proved, for every input:
-- The search never returns a train that uses more copies of a gear than the box holds.
-- When two trains are compared, the one with the smaller true timing error wins.
-- The sweep's screen passes every train that it's given which keeps time as well as the best so far.
-- The sieve's screen passes every side of such a train, in a block that it's given in rising order.
-  The range that it works out for the other side's product then includes that train's, unless it's
-  above a limit that the search passes in. Choosing that limit is only tested.
-- Neither screen nor the comparison can overflow on any gears and ratio that are accepted.
+**Proved of the search,** for every box and ratio that's accepted, whether the sieve finishes or
+hands over to the sweep. The claims are on `best_train` and `order_is_ignored` in src/search.stet.
+- A box of two or more gears gets a train, with one to three drivers and as many driven gears.
+- That train never uses more copies of a gear than the box holds.
+- No train that the box could build keeps better time, and ties go as described above. So neither
+  screen, and no shortcut, ever loses the winner.
+- The same box gives the same train, in whatever order it's listed.
+- The search always ends, and never overflows or panics.
+- No list of sides that the stock makes for the sweep has more than 2^24 in it. The memory in bytes
+  is only measured by hand, and a machine that can't spare 400 MB could still run out.
 
-Only tested:
-- That the search as a whole finds the winner, which includes listing the choices, skipping blocks
-  and repeats, splitting products into gears, handing over to the sweep and breaking ties. It's
-  compared with plain exhaustive searches in exact fractions, on generated boxes and on one of forty
-  gears. On larger boxes the sieve is compared with the sweep. The tests' scripts need Python 3.
-- Reading the command line, refusing numbers that are too large, the report, and the speed.
+**Proved of the report,** whenever one is made:
+- It's of the train that the search returned, for the exact ratio of the two times that were read.
+- The drift is worked out exactly, from that train's gears.
+- The Drift line says "exact" just when that drift is zero, and otherwise has "slow" or "fast" the
+  right way round.
+- A figure is rounded to the nearest, with at least three decimals and three significant digits.
+
+Checked on every call: that the divisor which reduces a fraction really divides both of its parts.
+The proofs of the ratio and the drift rest on that, since the library's gcd isn't proved.
+
+**Only tested:**
+- Reading the gears, the period and the motor's speed, passing them on, and refusing bad or
+  oversized ones. That this and the report never crash is only tested too.
+- Writing the report out: the Pair and Ratio lines, turning a rounded figure into digits and units,
+  the percentage and the note. Generated reports are read back and compared with exact figures.
+- The speed, and that the built program's vector code gives the right trains. It's compared with a
+  plain exhaustive search in exact fractions, on generated boxes and on one of forty gears.
+
+The scripts in test/ need Python 3. slow/large_sweep.sh takes about a minute, so it's run by hand,
+as `PROGRAM=tmp/gears slow/large_sweep.sh`.
