@@ -102,6 +102,9 @@ fn Search.screen_sides(edit self, edit contest: Contest) {
   prove are_padded(rests)
   prove every train: Train {
     if @seeks(contest, train) { rests.has(small_side(contest, train).rest().product()) }
+  } by {
+    // A challenger's gears are all in the box, so its rest was listed.
+    prove @could_be_small(small_side(contest, train)) by { contest.stock.has_both_sides(train) }
   }
 
   var recent = Recent(rests.size), promising = List<Product>()
