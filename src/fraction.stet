@@ -23,9 +23,11 @@ fn reduced(over: Integer, under: Integer) -> Fraction {
   claim result.has_value(over.value(), under.value())
 
   if under.sign() <= 0 { panic("a fraction's denominator is positive") }
-  common = over.magnitude.gcd(under.magnitude).to_integer()
+  common = gcd(over, under)
   Fraction { over: exact_quotient(over, common), under: exact_quotient(under, common) }
 }
+
+fn gcd(a: Integer, b: Integer) -> Integer { a.magnitude.gcd(b.magnitude).to_integer() }
 
 // The library's gcd isn't proved, so this checks that it really divides.
 fn exact_quotient(number: Integer, divisor: Integer) -> Integer {
@@ -57,7 +59,12 @@ pub fn Fraction.plus(self, other: Fraction) -> Fraction {
     @under.value() * other.under.value(),
   )
 
-  reduced(@over.mul(other.under).add(other.over.mul(@under)), @under.mul(other.under))
+  // Only a factor that the denominators share can cancel. Reducing by just that keeps a long sum
+  // quick, since a gcd is only slow if both of its numbers are long.
+  common = gcd(@under, other.under)
+  (own, others) = (exact_quotient(@under, common), exact_quotient(other.under, common))
+  sum = reduced(@over.mul(others).add(other.over.mul(own)), common)
+  Fraction { over: sum.over, under: sum.under.mul(own).mul(others) }
 }
 
 pub fn Fraction.minus(self, other: Fraction) -> Fraction {

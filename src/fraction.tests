@@ -12,3 +12,14 @@ test "decimals are read exactly" {
   expect Fraction.from_decimal("007") == Fraction(7)
   expect Fraction.from_decimal(each("", ".", "1.2.3", "-1", "+1", "1e3", "1 ")) is none
 }
+
+// Small parts often share factors.
+type Over = Int where -60 <= it <= 60
+type Under = Int where 1 <= it <= 60
+
+test "any sum is in lowest terms" (a: Over, b: Under, c: Over, d: Under) {
+  sum = Fraction(a, b).plus(Fraction(c, d))
+  (over, under) = (a * d + c * b, b * d)
+  expect sum.over.to_int() == over / over.gcd(under)
+  expect sum.under.to_int() == under / over.gcd(under)
+}
