@@ -51,7 +51,11 @@ pub fn power_of_ten(exponent: Size) -> Integer { Integer.from_int(10).pow(expone
 
 pub fn Fraction.sign(self) -> Int { @over.sign() }
 
-pub fn Fraction.abs(self) -> Fraction { Fraction { over: @over.abs(), under: @under } }
+pub fn Fraction.abs(self) -> Fraction {
+  claim result.has_value(@over.value().abs(), @under.value())
+
+  Fraction { over: @over.abs(), under: @under }
+}
 
 pub fn Fraction.plus(self, other: Fraction) -> Fraction {
   claim result.has_value(

@@ -62,11 +62,12 @@ fn answer(
   period_text: Str,
   read_gears: fn() -> List<Teeth> fails Refusal,
 ) -> Text {
-  // The report is of the train that won, for the exact ratio of the two times that it's given.
-  claim before report.describe(shown, turn, period_shown) {
-    last search.best_train(_, ratio) returned some(winner)
-      and shown == winner
-      and is_ratio_of(ratio, turn, period_shown)
+  // The answer is the report for the two times that were typed.
+  claim if succeeds {
+    last report_best(_, turn, wanted_turn) returned text
+      and result == text
+      and period.read_motor(motor_text) returned turn
+      and period.read_period(period_text) returned wanted_turn
   }
 
   motor = period.read_motor(motor_text) catch problem {
@@ -83,7 +84,20 @@ fn answer(
     })
   }
 
-  gears = read_gears()
+  report_best(read_gears(), motor, wanted)
+}
+
+fn report_best(gears: [Teeth], motor: Fraction, wanted: Fraction) -> Text {
+  // The whole box is searched, for the exact ratio of the two times.
+  claim before search.best_train(box, ratio) { box == gears and is_ratio_of(ratio, motor, wanted) }
+
+  // What's returned is the report of the train that won, as it was written.
+  claim if succeeds {
+    last search.best_train returned some(winner)
+      and last report.describe(winner, motor, wanted) returned text
+      and result == text
+  }
+
   best = search.best_train(gears, wanted_ratio(motor, wanted))
     else refuse("the box needs at least two gears")
   report.describe(best, motor, wanted)
@@ -99,6 +113,11 @@ fn answer_command_line() -> Text {
 }
 
 fn main() -> u8 {
+  // Apart from --help, a run that exits with 0 has printed the whole answer, and nothing else.
+  claim if result == 0 and cli.report never called {
+    last answer returned whole and io.printed() == whole.bytes
+  }
+
   text = answer_command_line() catch e {
     return match e {
       cli.Error(mistake) => cli.report(mistake)
