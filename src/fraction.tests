@@ -23,3 +23,18 @@ test "any sum is in lowest terms" (a: Over, b: Under, c: Over, d: Under) {
   expect sum.over.to_int() == over / over.gcd(under)
   expect sum.under.to_int() == under / over.gcd(under)
 }
+
+type Positive = Int where it >= 1
+
+// The library's gcd isn't proved. If it missed a factor, a ratio that fits would be refused.
+test "a common factor of any length cancels" (
+  over: Positive,
+  under: Positive,
+  factors: List<Positive>,
+) {
+  var common = Integer.from_int(1)
+  for factor in factors { common = common.mul_int(factor) }
+  fraction = reduced(common.mul_int(over), common.mul_int(under))
+  expect fraction.over.to_int() == over / over.gcd(under)
+  expect fraction.under.to_int() == under / over.gcd(under)
+}

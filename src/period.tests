@@ -1,3 +1,5 @@
+import sim
+
 test "the named periods" {
   expect read_period("moon") == read_period("29.530589d")
   expect read_period("pregnancy") == read_period("280 days")
@@ -50,4 +52,57 @@ table Piece | text: Str {
   minus     | "-"
   days      | "d"
   rpm       | "rpm"
+}
+
+// These come from the README, and not from the table that they check.
+table Word  | millionths: Int    | names: Str {
+  second    | 1_000_000          | "s sec second seconds"
+  minute    | 60_000_000         | "m min minute minutes"
+  hour      | 3_600_000_000      | "h hour hours"
+  day       | 86_400_000_000     | "d day days"
+  week      | 604_800_000_000    | "w week weeks"
+  moon      | 2_551_442_889_600  | "moon moons"
+  pregnancy | 24_192_000_000_000 | "pregnancy pregnancies"
+  term      | 7_862_400_000_000  | "term terms"
+}
+
+type Count = Int where 1 <= it <= 100_000
+type Number = whole(Count) | thousandths(Count) | divided(Count, Count)
+
+fn written(number: Number, unit: Str) -> Text {
+  digits = match number {
+    :whole(count) => "{count}"
+    :thousandths(count) => "{count / 1000}.{(count % 1000).zero_pad(3)}"
+    :divided(over, under) => "{over}/{under}"
+  }
+
+  name = if Sim.below(2) == 0 { unit.upper_ascii() } else { copy unit }
+  "{digits}{" ".repeat(Sim.below(2))}{name}{" ".repeat(Sim.below(2))}"
+}
+
+fn value_of(number: Number) -> Fraction {
+  match number {
+    :whole(count) => Fraction(count)
+    :thousandths(count) => Fraction(count, 1000)
+    :divided(over, under) => Fraction(over, under)
+  }
+}
+
+test "any sum of amounts is read as its exact total" (
+  first: (Number, Word),
+  others: List<(Number, Word)>,
+) {
+  var text = "", total = Fraction(0)
+  for (number, word) in [first] + others {
+    text.add(written(number, sim.one_of(word.names.split(' ').list())))
+    total = total.plus(value_of(number).times(Fraction(word.millionths, 1_000_000)))
+  }
+
+  expect read_period(text) == total
+  expect read_motor(text) == total
+}
+
+test "a motor of any speed makes that many turns in its unit of time" (turns: Number) {
+  (name, seconds) = each(("rps", 1), ("rpm", 60), ("rph", 3600), ("rpd", 86_400))
+  expect read_motor(written(turns, name)).times(value_of(turns)) == Fraction(seconds)
 }
