@@ -1,5 +1,6 @@
 // These tests run the real main on a simulated machine.
 import server/scenarios { CommandResult, run_command }
+import ./helpers { BoxSize, Sizes, any_box }
 
 fn with_tool(scene: fn()) { scenarios.run(main, autostart: false, scene) }
 
@@ -110,6 +111,23 @@ test "the usual command line is read just as std/cli reads it" (phrases: List<Ph
   // An option that's joined to its value is left to std/cli, and the later one overrides it.
   with_tool(() => {
     expect run_command(arguments) == run_command("--motor=9s {arguments}")
+  })
+}
+
+type Minutes = Int where 1 <= it <= 500
+
+test "every gear that's typed is searched, however the command line is read" (
+  size: BoxSize,
+  kinds: (Sizes, Sizes),
+  minutes: Minutes,
+) with scenarios {
+  gears = any_box(size + 2, kinds)
+  best = search.best_train(gears, Ratio { motor: minutes, ornament: 7 }) else panic("no train")
+  expected = CommandResult { stdout: report.describe(best, Fraction(420), Fraction(60 * minutes)) }
+  box = gears.map(gear => "{gear}").join(" ")
+  with_tool(() => {
+    expect run_command("--motor 7m --period {minutes}m {box}") == expected
+    expect run_command("--motor=7m --period={minutes}m {box}") == expected
   })
 }
 
