@@ -5,6 +5,11 @@
   or three, and the report adds a note if the motor by itself would do as well.
 - **How long are a moon, a pregnancy and a school term?** The spec doesn't say. Here they are the
   mean synodic month (29.530589 days), 40 weeks and 13 weeks. Any other length can be typed.
+- **How large a box has to be cheap?** The spec only speaks of forty gears. Here no box is refused
+  for its size, and one of about a thousand different sizes can take 400 MB and up to a minute or so.
+  The alternatives are to refuse such a box, or to use less memory and more time.
+- **Should a box file with Windows line ends work?** `$(cat box.txt)` leaves a carriage return on
+  each line's last number, which is refused as not a tooth count. It could be ignored instead.
 
 ## Rules that must always hold
 1. No train that I could build from my box keeps better time than the one I'm shown.
@@ -23,4 +28,6 @@
   the closest train, with its large drift.
 - Units can be in either case, and spelled out, as in `12 Hours`. `m` means minutes, and a number
   with no unit is refused.
-- If the report can't be written, the exit code is 3.
+- If an option is given twice, the last one counts.
+- If the report can't be written, the exit code is 3, except that a closed pipe ends the run quietly
+  with 141. Running out of memory exits with 102.

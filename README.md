@@ -50,7 +50,7 @@ in vector instructions, and compare the promising ones exactly in 128 bits.
 About 0.3 ms of a run with 800 gears goes on starting the process and getting its arguments. If the
 sweep takes over, its time grows with the cube of the number of different sizes: 0.4 to 2 s for 400
 sizes, 40 s for 1227 and 70 s for 1527. It lists the sides a window of products at a time, so its
-memory levels off at about 400 MB.
+memory levels off at about 400 MB. The sieve can take as much before it gives up.
 
 ## What's checked
 **Proved of the search,** for every box and ratio that's accepted, whether the sieve finishes or
@@ -61,11 +61,13 @@ hands over to the sweep. The claims are on `best_train` and `order_is_ignored` i
   screen, and no shortcut, ever loses the winner.
 - The same box gives the same train, in whatever order it's listed.
 - The search always ends, and never overflows or panics.
-- No list of sides that the stock makes for the sweep has more than 2^24 in it. The memory in bytes
-  is only measured by hand, and a machine that can't spare 400 MB could still run out.
+- No list of sides that the stock makes for the sweep has more than 2^24 in it. No limit is proved
+  for the sieve's lists, which can be longer. The memory in bytes is only measured by hand, and a
+  machine that can't spare 400 MB could still run out.
 
 **Proved of the report,** whenever one is made:
 - It's of the train that the search returned, for the exact ratio of the two times that were read.
+- If the run exits with 0, it has been printed whole and unchanged.
 - The drift is worked out exactly, from that train's gears.
 - The Drift line says "exact" just when that drift is zero, and otherwise has "slow" or "fast" the
   right way round.
@@ -77,8 +79,10 @@ The proofs of the ratio and the drift rest on that, since the library's gcd isn'
 **Only tested:**
 - Reading the gears, the period and the motor's speed, passing them on, and refusing bad or
   oversized ones. That this and the report never crash is only tested too.
-- Writing the report out: the Pair and Ratio lines, turning a rounded figure into digits and units,
-  the percentage and the note. Generated reports are read back and compared with exact figures.
+- That fractions are in lowest terms, so that a ratio which fits isn't refused.
+- Writing the report out: the Pair, Ratio, Wanted and Actual lines, turning a rounded figure into
+  digits and units, the percentage and the note. Generated reports are read back and compared with
+  exact figures.
 - The speed, and that the built program's vector code gives the right trains. It's compared with a
   plain exhaustive search in exact fractions, on generated boxes and on one of forty gears.
 

@@ -50,7 +50,7 @@ pub fn best_train(gears: [Teeth], wanted: Ratio) -> Train? {
   claim never panics
   claim terminates
 
-  // The sweep's lists are all that could fill the memory.
+  // This limits the sweep's lists. The sieve's are only limited by its steps.
   claim every Stock.longer_sides returned sides { sides.size <= 1 << 24 }
 
   var contest = Contest(Stock(gears), wanted)
