@@ -1,4 +1,5 @@
 import sim
+import ./gear { Gear, Pair }
 import ./train { Side, Teeth, Train }
 
 pub fn train_of(drivers: [Teeth], driven: [Teeth]) -> Train {
@@ -20,4 +21,12 @@ pub fn any_box(size: Size, kinds: (Sizes, Sizes)) -> List<Teeth> {
     kind = sim.one_of([kinds.0, kinds.1])
     Teeth(kind.smallest + Sim.below(kind.largest - kind.smallest + 1))
   })
+}
+
+pub fn marked(pitch: Str, teeth: [Teeth]) -> List<Gear> {
+  teeth.map(size => Gear { teeth: size, pitch })
+}
+
+pub fn pair(driver: Teeth, driven: Teeth, pitch: Str = "") -> Pair {
+  Pair { driver, driven, pitch }
 }

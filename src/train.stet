@@ -142,6 +142,22 @@ pub spec fn Side.sorted(gears: [Teeth]) -> Side {
   if c < a { Side.of([c, a, b]) } else if c < b { Side.of([a, c, b]) } else { Side.of([a, b, c]) }
 }
 
+// Returns each order of a rising side's gears, as a dictionary would list them. If some of the
+// gears are equal, an order comes up again later.
+pub fn Side.orders(self) -> List<Side> {
+  (a, b, c) = (@slots[0], @slots[1], @slots[2])
+  if @size < 2 { return [self] }
+  if @size == 2 { return [self, Side.of([b, a])] }
+  [
+    self,
+    Side.of([a, c, b]),
+    Side.of([b, a, c]),
+    Side.of([b, c, a]),
+    Side.of([c, a, b]),
+    Side.of([c, b, a]),
+  ]
+}
+
 // Each driver turns the driven gear at the same position.
 pub data Train { drivers: Side, driven: Side }
 
