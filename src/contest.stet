@@ -1,16 +1,23 @@
 // The best train so far. However a search finds its trains, they only win by being entered here.
 must only panic explicitly
 
+import ./drawers { Drawers }
 import ./stock { Stock }
 import ./train { Ratio, Train, better_is_transitive, is_better }
 
 pub type Contest {
-  pub readonly stock: Stock,
+  pub readonly drawers: Drawers,
+  pub readonly stock: Stock,  // the same gears, without their pitches
   pub readonly wanted: Ratio,
   pub readonly leader: Train?,
 }
-  claim if @leader is some(train) { @stock.can_build(train) }
+  claim if @leader is some(train) { @can_build(train) }
   claim if @leader is some(train) { train.is_whole() and train.is_rising() }
+
+// The stock's test is the quicker, so it goes first.
+pub fn Contest.can_build(self, train: Train) -> Bool {
+  @stock.can_build(train) and @drawers.can_build(train)
+}
 
 // Whether the box can build this train, and it's better than the leader. A search has found the
 // winner once there's no such train.
@@ -18,35 +25,38 @@ pub spec fn Contest.has_challenger(self, train: Train) -> Bool {
   opaque
   train.is_whole()
     and train.is_rising()
-    and @stock.can_build(train)
+    and @can_build(train)
     and if @leader is some(leader) { is_better(train, leader, @wanted) }
 }
 
 // Whether this is the same contest as an earlier one, with a leader that's at least as good.
 pub spec fn Contest.follows(self, earlier: Contest) -> Bool {
-  @stock == earlier.stock and @wanted == earlier.wanted and every train: Train {
-    if @has_challenger(train) { earlier.has_challenger(train) }
-  }
+  @drawers == earlier.drawers
+    and @stock == earlier.stock
+    and @wanted == earlier.wanted
+    and every train: Train {
+      if @has_challenger(train) { earlier.has_challenger(train) }
+    }
 }
 
-pub fn Contest.new(take stock: Stock, wanted: Ratio) -> Contest {
-  Contest { stock, wanted, leader: none }
+pub fn Contest.new(take drawers: Drawers, wanted: Ratio) -> Contest {
+  Contest { stock: drawers.pooled(), drawers, wanted, leader: none }
 }
 
-// Makes the train the leader if it's better by exact arithmetic, and the box has its gears. Returns
-// whether it did.
+// Makes the train the leader if it's better by exact arithmetic, and the box has its gears in
+// pairs that mesh. Returns whether it did.
 pub fn Contest.enter(edit self, train: Train) -> Bool {
   proved require train.is_whole() and train.is_rising()
   claim if result { @leader == train } else { self == old self }
   claim if old @leader is some(before) { not result or is_better(train, before, @wanted) }
-  claim if @stock.can_build(train) {
+  claim if @can_build(train) {
     @leader is some(leader) and not is_better(train, leader, @wanted)
   }
 
   claim @follows(old self) and not @has_challenger(train)
 
   if @leader is some(leader) and not train.beats(leader, @wanted) { return false }
-  if not @stock.can_build(train) { return false }
+  if not @can_build(train) { return false }
   proof if @leader is some(before) {
     prove every other: Train {
       if is_better(other, train, @wanted) { is_better(other, before, @wanted) }

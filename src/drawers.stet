@@ -25,6 +25,13 @@ pub fn Drawers.new(gears: [Gear]) -> Drawers {
   Drawers { all }
 }
 
+// Returns all of their gears together, as if any two could mesh.
+pub fn Drawers.pooled(self) -> Stock {
+  var teeth = List<Teeth>()
+  for drawer in @all { teeth.extend(drawer.teeth) }
+  Stock(teeth)
+}
+
 fn Drawers.copies_of(self, gear: Gear) -> Size {
   drawer = @all.first_where(drawer => drawer.pitch == gear.pitch) else return 0
   drawer.stock.copies[gear.teeth]
@@ -40,6 +47,11 @@ fn Drawers.has(self, pairs: [Pair]) -> Bool {
 
 fn Drawers.has_enough(self, pairs: [Pair], gear: Gear) -> Bool {
   pairs.sum(pair => pair.copies_of(gear)) <= @copies_of(gear)
+}
+
+// Returns whether the box has this train's tooth counts in pairs that mesh.
+pub fn Drawers.can_build(self, train: Train) -> Bool {
+  if @all is [only] { only.stock.can_build(train) } else { @arrange(train) is not none }
 }
 
 // Returns pairs that mesh and have this train's tooth counts, if the box has any. The drivers keep

@@ -28,3 +28,23 @@ pub fn teeth_in(pairs: [Pair]) -> Train {
 
   Train { drivers, driven }
 }
+
+// The same, with each side in rising order. That's how the searches and the tie rules see a train.
+pub spec fn sorted_teeth(pairs: [Pair]) -> Train {
+  require 1 <= pairs.size <= max_pairs
+
+  teeth = teeth_in(pairs)
+  Train { drivers: Side.sorted(teeth.drivers.gears()), driven: Side.sorted(teeth.driven.gears()) }
+}
+
+// Of the ways to arrange the same tooth counts, the one for which this is least is shown.
+pub spec fn rank_of(pairs: [Pair]) -> (List<Teeth>, List<Pitch>) {
+  (pairs.map(pair => pair.driven), pairs.map(pair => pair.pitch))
+}
+
+// Whether these are one to three pairs, and the box has a gear for each place in them.
+pub spec fn is_in_box(gears: [Gear], pairs: [Pair]) -> Bool {
+  1 <= pairs.size <= 3 and every gear: Gear {
+    pairs.sum(pair => pair.copies_of(gear)) <= gears.count(owned => owned == gear)
+  }
+}

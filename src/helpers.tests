@@ -1,4 +1,5 @@
 import sim
+import ./drawers { Drawers }
 import ./gear { Gear, Pair }
 import ./train { Side, Teeth, Train }
 
@@ -29,4 +30,20 @@ pub fn marked(pitch: Str, teeth: [Teeth]) -> List<Gear> {
 
 pub fn pair(driver: Teeth, driven: Teeth, pitch: Str = "") -> Pair {
   Pair { driver, driven, pitch }
+}
+
+pub fn unmarked(teeth: [Teeth]) -> List<Gear> { marked("", teeth) }
+
+pub fn one_drawer(teeth: [Teeth]) -> Drawers { Drawers(unmarked(teeth)) }
+
+pub fn unmarked_pairs(drivers: [Teeth], driven: [Teeth]) -> List<Pair> {
+  List.filled_by(drivers.size, at => pair(drivers[at], driven[at]))
+}
+
+pub const pitches: List<Text> = ["m1", "", "m0.50", "48dp", "m0.5"]
+pub type PitchCount = Int where 1 <= it <= 5
+
+// Gives each gear one of this many pitches.
+pub fn in_pitches(teeth: [Teeth], count: PitchCount) -> List<Gear> {
+  teeth.map(size => Gear { teeth: size, pitch: pitches[Sim.below(count)] })
 }

@@ -7,6 +7,7 @@ import cli
 import io
 import system
 import ./fraction { Fraction }
+import ./gear { Gear }
 import ./period
 import ./report
 import ./search
@@ -57,11 +58,7 @@ fn wanted_ratio(motor: Fraction, wanted: Fraction) -> Ratio {
   Ratio { motor: over, ornament: under }
 }
 
-fn answer(
-  motor_text: Str,
-  period_text: Str,
-  read_gears: fn() -> List<Teeth> fails Refusal,
-) -> Text {
+fn answer(motor_text: Str, period_text: Str, read_gears: fn() -> List<Gear> fails Refusal) -> Text {
   // The answer is the report for the two times that were typed.
   claim if succeeds {
     last report_best(_, turn, wanted_turn) returned text
@@ -87,7 +84,7 @@ fn answer(
   report_best(read_gears(), motor, wanted)
 }
 
-fn report_best(gears: [Teeth], motor: Fraction, wanted: Fraction) -> Text {
+fn report_best(gears: [Gear], motor: Fraction, wanted: Fraction) -> Text {
   // The whole box is searched, for the exact ratio of the two times.
   claim before search.best_train(box, ratio) { box == gears and is_ratio_of(ratio, motor, wanted) }
 
@@ -109,7 +106,10 @@ fn answer_command_line() -> Text {
   }
 
   options = cli.read<Options>("gears")
-  answer(options.motor, options.period, () => options.gears.map(text => read_teeth(text)))
+  answer(options.motor, options.period, () => options.gears.map(text => Gear {
+    teeth: read_teeth(text),
+    pitch: "",
+  }))
 }
 
 fn main() -> u8 {

@@ -1,6 +1,6 @@
 // These tests run the real main on a simulated machine.
 import server/scenarios { CommandResult, run_command }
-import ./helpers { BoxSize, Sizes, any_box }
+import ./helpers { BoxSize, Sizes, any_box, unmarked }
 
 fn with_tool(scene: fn()) { scenarios.run(main, autostart: false, scene) }
 
@@ -122,7 +122,8 @@ test "every gear that's typed is searched, however the command line is read" (
   minutes: Minutes,
 ) with scenarios {
   gears = any_box(size + 2, kinds)
-  best = search.best_train(gears, Ratio { motor: minutes, ornament: 7 }) else panic("no train")
+  best =
+    search.best_train(unmarked(gears), Ratio { motor: minutes, ornament: 7 }) else panic("no train")
   expected = CommandResult { stdout: report.describe(best, Fraction(420), Fraction(60 * minutes)) }
   box = gears.map(gear => "{gear}").join(" ")
   with_tool(() => {

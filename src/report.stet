@@ -3,17 +3,22 @@ must only panic explicitly
 
 import big { Integer }
 import ./fraction { Fraction, power_of_ten }
-import ./train { Train }
+import ./gear { Pair, teeth_in }
+import ./train { Train, max_pairs }
 
 // `motor` and `wanted` are the seconds that a turn of the motor takes and of the ornament should.
-pub fn describe(train: Train, motor: Fraction, wanted: Fraction) -> Text {
+pub fn describe(pairs: [Pair], motor: Fraction, wanted: Fraction) -> Text {
+  require pairs.size <= max_pairs
+
   // The drift that's shown is that of the train that's shown.
-  claim result.starts_with(pair_lines(train))
-  claim result.contains("Drift   {drift_text(timing_of(train, motor, wanted).drift, wanted)}\n")
+  claim result.starts_with(pair_lines(pairs))
+  claim result.contains(
+    "Drift   {drift_text(timing_of(teeth_in(pairs), motor, wanted).drift, wanted)}\n"
+  )
 
-  Timing { ratio, actual, drift } = timing_of(train, motor, wanted)
+  Timing { ratio, actual, drift } = timing_of(teeth_in(pairs), motor, wanted)
 
-  var report = pair_lines(train)
+  var report = pair_lines(pairs)
   report.add("Ratio   {ratio.over}:{ratio.under} (motor turns to ornament turns)\n")
   report.add("Wanted  {time_text(wanted)} per turn\n")
   report.add("Actual  {time_text(actual)} per turn\n")
@@ -46,12 +51,12 @@ fn timing_of(train: Train, motor: Fraction, wanted: Fraction) -> Timing {
   Timing { ratio, actual, drift }
 }
 
-fn pair_lines(train: Train) -> Text {
+fn pair_lines(pairs: [Pair]) -> Text {
   var lines = ""
-  for index, driver in train.drivers.gears() {
-    driven = train.driven.gears().get(index) else panic("each driver has a driven gear")
+  for index, pair in pairs {
+    Pair { driver, driven, .. } = pair
     from = if index == 0 { "the motor" } else { "shaft {index}" }
-    to = if index + 1 == train.drivers.size { "the ornament" } else { "shaft {index + 1}" }
+    to = if index + 1 == pairs.size { "the ornament" } else { "shaft {index + 1}" }
     lines.add(
       "Pair {index + 1}  {driver}-tooth gear on {from} drives {driven}-tooth gear on {to}\n"
     )

@@ -1,12 +1,11 @@
 // These compare the sieve with the sweep, on boxes that are too large for search.tests' model.
 import sim
-import ./helpers { Sizes, any_box, train_of }
-import ./stock { Stock }
+import ./helpers { Sizes, any_box, one_drawer, train_of }
 import ./sweep { sweep }
 import ./train { Ratio }
 
 fn expect_same_as_sweep(gears: [Teeth], wanted: Ratio) {
-  var sieved = Contest(Stock(gears), wanted), swept = Contest(Stock(gears), wanted)
+  var sieved = Contest(one_drawer(gears), wanted), swept = Contest(one_drawer(gears), wanted)
   sieve(edit sieved, 1 << 40)
   sweep(edit swept)
   expect sieved.leader == swept.leader
@@ -53,7 +52,7 @@ test "a ratio far out of reach of large gears gets the sweep's train" {
 // Returns the sieve's train on a box with two of each of these sizes, and fails if it's slow.
 fn quick_train(smallest: Teeth, largest: Teeth, wanted: Ratio, steps: Size) -> Train? {
   sizes = List.filled_by(largest - smallest + 1, at => Teeth(smallest + at))
-  var contest = Contest(Stock(sizes + sizes), wanted)
+  var contest = Contest(one_drawer(sizes + sizes), wanted)
   sieve(edit contest, steps)
   contest.leader
 }

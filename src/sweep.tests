@@ -1,5 +1,5 @@
 import sim
-import ./helpers { Sizes, any_box }
+import ./helpers { Sizes, any_box, one_drawer }
 import ./train { Ratio }
 
 type BoxSize = Int where 10 <= it <= 20
@@ -10,9 +10,9 @@ test "small windows give the same train as one large one" (
   kinds: (Sizes, Sizes),
   most_listed: Listed,
 ) {
-  stock = Stock(any_box(size, kinds))
+  drawers = one_drawer(any_box(size, kinds))
   wanted = Ratio { motor: 1 + Sim.below(2000), ornament: 1 + Sim.below(2000) }
-  var split = Contest(stock, wanted), whole = Contest(stock, wanted)
+  var split = Contest(drawers, wanted), whole = Contest(drawers, wanted)
   sweep(edit split, most_listed)
   sweep(edit whole)
   expect split.leader == whole.leader

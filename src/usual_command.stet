@@ -2,19 +2,20 @@
 // the search does. Anything else, including every mistake, is left to std/cli.
 must only panic explicitly
 
+import ./gear { Gear }
 import ./train { Teeth }
 
-pub data Command { motor: Text, period: Text, gears: List<Teeth> }
+pub data Command { motor: Text, period: Text, gears: List<Gear> }
 
 // Returns none unless the arguments are just tooth counts, and both options with their values as
 // separate words. As in std/cli, the last use of an option counts.
 pub fn read() -> Command? {
   words = Env.args()
-  var motor: Text? = none, period: Text? = none, gears = List<Teeth>(), at: Size = 0
+  var motor: Text? = none, period: Text? = none, gears = List<Gear>(), at: Size = 0
   gears.reserve(words.size)
   while at < words.size {
     if words[at].parse_digits(10) is some(number) {
-      gears.push(try Teeth.of(number))
+      gears.push(Gear { teeth: try Teeth.of(number), pitch: "" })
       at += 1
       continue
     }
