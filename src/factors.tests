@@ -40,7 +40,7 @@ test "a window has the listed sides whose products are in it" (
   gears = any_box(3 * size + 3, kinds)
   var listed: List<Side> = [Side.empty()]
   for _ in 0..pairs {
-    listed = Stock(gears).longer_sides(listed, Window.everything())
+    listed = Stock(gears).longer_sides(listed, :own, Window.everything())
   }
 
   middle = Int(sim.one_of(listed).product())

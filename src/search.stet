@@ -7,7 +7,7 @@ import ./gear { Gear, Pair, Pitch, is_in_box, rank_of, sorted_teeth, teeth_in }
 import ./sieve { sieve }
 import ./stock { Stock }
 import ./sweep { sweep }
-import ./train { Ratio, Train, is_better, is_closer, one_is_better }
+import ./train { Ratio, Train, is_better, is_closer, max_teeth, one_is_better }
 
 // Whether the box has these pairs, and they're listed as the report shows them.
 spec fn is_candidate(gears: [Gear], pairs: [Pair]) -> Bool {
@@ -58,11 +58,21 @@ pub fn best_train(gears: [Gear], wanted: Ratio) -> List<Pair>? {
 
   var contest = Contest(Drawers(gears), wanted)
 
-  // The sweep takes about the same time on any box with this many sizes. A budget of one step for
-  // every two of its sides adds about a fifth to that, if the sieve gives up.
-  sizes = contest.stock.sizes.size
-  search(edit contest, sizes * sizes * sizes / 12)
+  search(edit contest, steps_for(contest.drawers))
   contest.drawers.arrange(try contest.leader)
+}
+
+// The sweep takes about the same time on any box with this many sizes, counting those of each
+// pitch. A budget of one step for every two of its sides adds about a fifth to that, if the sieve
+// gives up. A step may look in every drawer, so they share the budget. It's never more than one
+// drawer of every size would get, as it also limits the sieve's lists.
+fn steps_for(drawers: Drawers) -> Size {
+  if drawers.all.is_empty() { return 0 }
+  var sizes: i128 = 0
+  for drawer in drawers.all { sizes += drawer.stock.sizes.size }
+  in_all = Size(min(sizes, max_teeth))
+  in_each = Size(min(sizes / drawers.all.size, max_teeth))
+  in_all * in_all * in_each / 12
 }
 
 // The same box gives the same train, in whatever order it's listed.

@@ -1,14 +1,17 @@
 // These compare the sieve with the sweep, on boxes that are too large for search.tests' model.
 import sim
-import ./helpers { Sizes, any_box, one_drawer, train_of }
+import ./drawers { Drawers }
+import ./helpers { Sizes, any_box, in_pitches, one_drawer, train_of }
 import ./sweep { sweep }
 import ./train { Ratio }
 
-fn expect_same_as_sweep(gears: [Teeth], wanted: Ratio) {
-  var sieved = Contest(one_drawer(gears), wanted), swept = Contest(one_drawer(gears), wanted)
-  sieve(edit sieved, 1 << 40)
-  sweep(edit swept)
-  expect sieved.leader == swept.leader
+fn expect_same_as_sweep(teeth: [Teeth], wanted: Ratio) {
+  for drawers in [one_drawer(teeth), Drawers(in_pitches(teeth, 2 + Sim.below(4)))] {
+    var sieved = Contest(drawers, wanted), swept = Contest(drawers, wanted)
+    sieve(edit sieved, 1 << 40)
+    sweep(edit swept)
+    expect sieved.leader == swept.leader
+  }
 }
 
 type BoxSize = Int where 10 <= it <= 32

@@ -200,20 +200,23 @@ pub spec fn is_by_product(sides: [Side]) -> Bool {
   }
 }
 
+// Where some sides' gears came from: this stock, or those of other pitches.
+pub type Origin = own | foreign
+
 // Returns each way to add one gear to one of these sides and get a product in the window, smallest
 // product first.
-pub fn Stock.longer_sides(self, sides: [Side], window: Window) -> List<Side> {
+pub fn Stock.longer_sides(self, sides: [Side], origin: Origin, window: Window) -> List<Side> {
   proved require every side in sides { side.size < max_pairs }
   claim every size in 0..max_pairs {
     if @is_listed(sides, size, Window.everything()) { @is_listed(result, size + 1, window) }
   }
 
   claim is_by_product(result)
-  claim result.size <= @count_longer_sides(sides, window)
+  claim result.size <= @count_longer_sides(sides, origin, window)
 
   var longer = List<Side>()
   for at, side in sides {
-    invariant longer.size <= sides[..at].sum(done => @next_sizes(done, window).size)
+    invariant longer.size <= sides[..at].sum(done => @next_sizes(done, origin, window).size)
     invariant every size in 0..max_pairs {
       if are_rising(sides, size) { are_rising(longer, size + 1) }
     }
@@ -224,7 +227,7 @@ pub fn Stock.longer_sides(self, sides: [Side], window: Window) -> List<Side> {
       }
     }
 
-    @add_longer(side, window, edit longer)
+    @add_longer(side, origin, window, edit longer)
   }
 
   prove every wanted: Side {
@@ -237,9 +240,15 @@ pub fn Stock.longer_sides(self, sides: [Side], window: Window) -> List<Side> {
   longer
 }
 
-inline fn Stock.add_longer(self, side: Side, window: Window, edit longer: List<Side>) {
+inline fn Stock.add_longer(
+  self,
+  side: Side,
+  origin: Origin,
+  window: Window,
+  edit longer: List<Side>,
+) {
   proved require side.size < max_pairs
-  claim longer.size <= old longer.size + @next_sizes(side, window).size
+  claim longer.size <= old longer.size + @next_sizes(side, origin, window).size
   claim if side.is_rising() and are_rising(old longer, side.size + 1) {
     are_rising(longer, side.size + 1)
   }
@@ -249,13 +258,16 @@ inline fn Stock.add_longer(self, side: Side, window: Window, edit longer: List<S
     if wanted.size > 0 and @offers(wanted, window) and wanted.rest() == side { longer.has(wanted) }
   }
 
-  sizes = @next_sizes(side, window)
+  sizes = @next_sizes(side, origin, window)
   for at, size in sizes {
     invariant every done in sizes[..at] {
       if side.copies_of(done) < @copies[done] { longer.has(side.plus(done)) }
     }
 
-    if side.copies_of(size) < @copies[size] { longer.push(side.plus(size)) }
+    match origin {
+      :own => if side.copies_of(size) < @copies[size] { longer.push(side.plus(size)) }
+      :foreign => longer.push(side.including(size))
+    }
   }
 
   prove every wanted: Side {
@@ -267,32 +279,38 @@ inline fn Stock.add_longer(self, side: Side, window: Window, edit longer: List<S
 }
 
 // Returns a limit on how many sides `longer_sides` would list, without listing them.
-pub fn Stock.count_longer_sides(self, sides: [Side], window: Window) -> i128 {
-  claim result == sides.sum(side => @next_sizes(side, window).size)
+pub fn Stock.count_longer_sides(self, sides: [Side], origin: Origin, window: Window) -> i128 {
+  claim result == sides.sum(side => @next_sizes(side, origin, window).size)
 
   var count: i128 = 0
-  for side in sides { count += @next_sizes(side, window).size }
+  for side in sides { count += @next_sizes(side, origin, window).size }
   count
 }
 
-pub proof fn Stock.count_is_limited(self, sides: [Side], window: Window) {
-  claim @count_longer_sides(sides, window) <= sides.size * max_teeth
-  claim if window.low == window.high { @count_longer_sides(sides, window) <= sides.size }
+pub proof fn Stock.count_is_limited(self, sides: [Side], origin: Origin, window: Window) {
+  claim @count_longer_sides(sides, origin, window) <= sides.size * max_teeth
+  claim if window.low == window.high { @count_longer_sides(sides, origin, window) <= sides.size }
 
   if window.low == window.high {
-    prove every side in sides { @next_sizes(side, window).size <= 1 } by {
-      sizes = @next_sizes(side, window)
+    prove every side in sides { @next_sizes(side, origin, window).size <= 1 } by {
+      sizes = @next_sizes(side, origin, window)
       prove if sizes.size > 1 { side.product() * sizes[0] == side.product() * sizes[1] }
     }
   }
 }
 
-pub proof fn Stock.count_shrinks(self, sides: [Side], outer: Window, inner: Window) {
+pub proof fn Stock.count_shrinks(
+  self,
+  sides: [Side],
+  origin: Origin,
+  outer: Window,
+  inner: Window,
+) {
   require outer.low <= inner.low, inner.high <= outer.high
-  claim @count_longer_sides(sides, inner) <= @count_longer_sides(sides, outer)
+  claim @count_longer_sides(sides, origin, inner) <= @count_longer_sides(sides, origin, outer)
 
   prove every side in sides {
-    @next_sizes(side, inner).size <= @next_sizes(side, outer).size
+    @next_sizes(side, origin, inner).size <= @next_sizes(side, origin, outer).size
   } by {
     prove every a: Size, b: Size {
       if a <= b { min(@rank(a), @sizes.size) <= @rank(b) }
@@ -302,8 +320,8 @@ pub proof fn Stock.count_shrinks(self, sides: [Side], outer: Window, inner: Wind
   }
 }
 
-// A side's gears stay in rising order, so that no choice of gears comes up twice.
-inline fn Stock.next_sizes(self, side: Side, window: Window) -> [Teeth] {
+// A stock's own gears are added in rising order, so that no choice of them comes up twice.
+inline fn Stock.next_sizes(self, side: Side, origin: Origin, window: Window) -> [Teeth] {
   claim every size in result { side.last() <= size }
   claim every size: Teeth {
     if side.last() <= size and @copies[size] > 0 and window.has(side.product() * size) {
@@ -311,6 +329,6 @@ inline fn Stock.next_sizes(self, side: Side, window: Window) -> [Teeth] {
     }
   }
 
-  no_smaller = Window { low: side.gears().last() else 1, high: max_teeth }
-  @sizes_in(window.divided_by(side.product()).overlap(no_smaller))
+  least = if origin is :own { side.gears().last() else 1 } else { 1 }
+  @sizes_in(window.divided_by(side.product()).overlap(Window { low: least, high: max_teeth }))
 }

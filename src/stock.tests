@@ -12,7 +12,7 @@ test "a train can't use more copies than the box has, counting both of its sides
 fn sides_of(gears: [Teeth], size: Int) -> List<List<Teeth>> {
   var sides: List<Side> = [Side.empty()]
   for _ in 0..size {
-    sides = Stock(gears).longer_sides(sides, Window.everything())
+    sides = Stock(gears).longer_sides(sides, :own, Window.everything())
   }
 
   sides.map(side => copy side.gears())
@@ -24,6 +24,11 @@ test "each choice of gears comes up once, in order of product" {
   expect sides_of(gears, 2) == [[1, 2], [2, 2], [1, 9], [2, 9], [1, 1625], [2, 1625], [9, 1625]]
   expect sides_of([7, 7, 7, 7, 3], 3) == [[3, 7, 7], [7, 7, 7]]
   expect sides_of([7, 8], 3).is_empty()
+}
+
+test "a side of another pitch can take any size, and stays in rising order" {
+  sides = Stock([2, 5, 7, 9]).longer_sides([Side.of([5, 8])], :foreign, Window.everything())
+  expect sides.map(side => copy side.gears()) == [[2, 5, 8], [5, 5, 8], [5, 7, 8], [5, 8, 9]]
 }
 
 test "the largest product only uses the copies that the box has" {

@@ -1,11 +1,14 @@
 // Searches by listing every side that the box can build, in order of product. A large box has too
 // many sides to hold at once, so they're listed a window of products at a time.
+//
+// A train can be made to mesh just when both of its sides have the same mix of pitches, so each mix
+// is swept by itself. That lists about as many sides in all, however the box is divided.
 must only panic explicitly
 
 import masks
 import ./contest { Contest }
 import ./screen { Band, block_size }
-import ./stock { Stock, are_rising, is_by_product }
+import ./stock { Origin, Stock, are_rising, is_by_product }
 import ./train { Pairs, Side, Train, max_pairs, max_teeth }
 import ./window { Window }
 
@@ -20,20 +23,50 @@ pub fn sweep(edit contest: Contest, most_listed: Size = max_listed) {
     sides.size <= max(most_listed, max_teeth * max_teeth)
   }
 
-  var shorter: List<Side> = [Side.empty()]
+  count = contest.drawers.all.size
   for pairs in 1..=max_pairs {
     invariant every train: Train {
       if contest.has_challenger(train) { train.drivers.size >= pairs }
     }
 
-    invariant contest.stock.is_listed(shorter, pairs - 1, Window.everything())
-    invariant shorter.size
-      <= if pairs == 1 { 1 } else if pairs == 2 { max_teeth } else { max_teeth * max_teeth }
+    for first in 0..count {
+      match Pairs(pairs) {
+        1 => sweep_windows(edit contest, [Side.empty()], first, :own, most_listed)
+        2 => sweep_twos(edit contest, first, most_listed)
+        3 => for second in first..count { sweep_threes(edit contest, first, second, most_listed) }
+      }
+    }
 
-    sweep_windows(edit contest, shorter, most_listed)
-    if pairs == max_pairs or contest.is_settled_by(pairs) { return }
-    proof contest.stock.count_is_limited(shorter, Window.everything())
-    shorter = contest.stock.longer_sides(shorter, Window.everything())
+    if contest.is_settled_by(pairs) { return }
+  }
+}
+
+fn stock_in(contest: Contest, drawer: Size) -> read Stock { contest.drawers.all[drawer].stock }
+
+fn origin_if(is_own: Bool) -> Origin {
+  if is_own { :own } else { :foreign }
+}
+
+fn ones_in(contest: Contest, drawer: Size) -> List<Side> {
+  stock_in(contest, drawer).longer_sides([Side.empty()], :own, Window.everything())
+}
+
+// Tries the trains that have one pair from this drawer, and one from the same or a later one.
+fn sweep_twos(edit contest: Contest, first: Size, most_listed: Size) {
+  ones = ones_in(contest, first)
+  for second in first..contest.drawers.all.size {
+    sweep_windows(edit contest, ones, second, origin_if(second == first), most_listed)
+  }
+}
+
+// Tries the trains that have a pair from each of these drawers, and a third pair. So that each mix
+// comes up once, a drawer that's used twice goes first, and three different ones go in order.
+fn sweep_threes(edit contest: Contest, first: Size, second: Size, most_listed: Size) {
+  twos = stock_in(contest, second)
+    .longer_sides(ones_in(contest, first), origin_if(second == first), Window.everything())
+  start = if second == first { 0 } else { second + 1 }
+  for third in start..contest.drawers.all.size {
+    sweep_windows(edit contest, twos, third, origin_if(third == second), most_listed)
   }
 }
 
@@ -43,15 +76,21 @@ spec fn cover_all(windows: [Window]) -> Bool {
   }
 }
 
-spec fn fits(stock: Stock, shorter: [Side], window: Window, most_listed: Int) -> Bool {
-  stock.count_longer_sides(shorter, window) <= max(most_listed, shorter.size)
+spec fn fits(
+  stock: Stock,
+  shorter: [Side],
+  origin: Origin,
+  window: Window,
+  most_listed: Int,
+) -> Bool {
+  stock.count_longer_sides(shorter, origin, window) <= max(most_listed, shorter.size)
 }
 
 // Splits all the products into windows, so that adding a gear to these sides makes no more than
 // `most_listed` in each. A window of just one product may have more.
-fn windows_for(stock: Stock, shorter: [Side], most_listed: Size) -> List<Window> {
+fn windows_for(stock: Stock, shorter: [Side], origin: Origin, most_listed: Size) -> List<Window> {
   claim cover_all(result)
-  claim every window in result { fits(stock, shorter, window, most_listed) }
+  claim every window in result { fits(stock, shorter, origin, window, most_listed) }
 
   var windows = List<Window>(), window = Window.everything()
   loop {
@@ -64,12 +103,12 @@ fn windows_for(stock: Stock, shorter: [Side], most_listed: Size) -> List<Window>
     decreases (u32.max_value() - window.low, window.high)
 
     width = window.high - window.low
-    if width > 0 and stock.count_longer_sides(shorter, window) > most_listed {
+    if width > 0 and stock.count_longer_sides(shorter, origin, window) > most_listed {
       window.high = window.low + width / 2
       continue
     }
 
-    proof stock.count_is_limited(shorter, window)
+    proof stock.count_is_limited(shorter, origin, window)
     windows.push(window)
     if window.high == u32.max_value() { return windows }
 
@@ -85,8 +124,14 @@ spec fn extends(contest: Contest, shorter: [Side], train: Train) -> Bool {
     and contest.stock.is_listed(shorter, train.drivers.size - 1, Window.everything())
 }
 
-// Tries the trains whose sides each have one gear more than one of these.
-fn sweep_windows(edit contest: Contest, shorter: [Side], most_listed: Size) {
+// Tries the trains whose sides are each one of these, with one more gear from the drawer.
+fn sweep_windows(
+  edit contest: Contest,
+  shorter: [Side],
+  drawer: Size,
+  origin: Origin,
+  most_listed: Size,
+) {
   proved require any gears in 0..max_pairs {
     contest.stock.is_listed(shorter, gears, Window.everything())
   }
@@ -95,7 +140,7 @@ fn sweep_windows(edit contest: Contest, shorter: [Side], most_listed: Size) {
   claim every train: Train { not extends(contest, shorter, train) }
   claim every Stock.longer_sides returned sides { sides.size <= max(most_listed, shorter.size) }
 
-  windows = windows_for(contest.stock, shorter, most_listed)
+  windows = windows_for(stock_in(contest, drawer), shorter, origin, most_listed)
   for own_at, own in windows {
     invariant contest.follows(old contest)
     invariant every train: Train {
@@ -105,7 +150,7 @@ fn sweep_windows(edit contest: Contest, shorter: [Side], most_listed: Size) {
     }
 
     spec before = contest
-    drivers = contest.stock.longer_sides(shorter, own)
+    drivers = stock_in(contest, drawer).longer_sides(shorter, origin, own)
     for other_at, other in windows {
       invariant contest.follows(before)
       invariant every train: Train {
@@ -131,8 +176,12 @@ fn sweep_windows(edit contest: Contest, shorter: [Side], most_listed: Size) {
       if other == own {
         sweep_sides(edit contest, drivers, drivers)
       } else {
-        proof contest.stock.count_shrinks(shorter, other, in_reach)
-        sweep_sides(edit contest, drivers, contest.stock.longer_sides(shorter, in_reach))
+        proof stock_in(contest, drawer).count_shrinks(shorter, origin, other, in_reach)
+        sweep_sides(
+          edit contest,
+          drivers,
+          stock_in(contest, drawer).longer_sides(shorter, origin, in_reach),
+        )
       }
     }
   }

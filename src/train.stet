@@ -63,6 +63,17 @@ pub fn Side.plus(self, gear: Teeth) -> Side {
   Side { slots, size: @size + 1 }
 }
 
+// Returns this side with one more gear, which is moved down past any larger ones.
+pub fn Side.including(self, gear: Teeth) -> Side {
+  require @size < max_pairs
+  claim result.size == @size + 1 and result.product() == @product() * gear
+  claim if @is_rising() { result.is_rising() }
+
+  if @size == 0 or gear <= @slots[0] { return @after(gear) }
+  if @size == 2 and gear < @slots[1] { return Side.of([@slots[0], gear, @slots[1]]) }
+  @plus(gear)
+}
+
 pub spec fn Side.is_rising(self) -> Bool {
   (@size < 2 or @slots[0] <= @slots[1]) and (@size < 3 or @slots[1] <= @slots[2])
 }
