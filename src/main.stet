@@ -1,4 +1,4 @@
-// gears --motor SPEED --period TIME TEETH...
+// gears --motor SPEED --period TIME GEAR...
 //
 // Prints the train of up to three gear pairs that comes closest to one turn in that period.
 must only panic explicitly
@@ -11,33 +11,27 @@ import ./gear { Gear }
 import ./period
 import ./report
 import ./search
-import ./train { Ratio, Teeth, max_teeth }
+import ./train { Ratio }
 import ./usual_command
+import ./words
 
 // Picks up to three pairs of gears from a scrap box, so that an ornament turns once in a period.
 // A TIME is moon, pregnancy, term, or amounts in s, m, h, d and w, such as 29d12h44m or 1/3h.
+// A PITCH is a name of 1 to 20 letters, digits, dots or hyphens. Gears only mesh within one pitch,
+// and unmarked gears only with each other.
 data Options {
   motor: Text,        // its speed in rps, rpm, rph or rpd, or the TIME of one turn
   period: Text,       // how long one turn of the ornament should take
-  gears: List<Text>,  // each gear's tooth count, repeated for each copy
+  gears: List<Text>,  // TEETH or TEETH@PITCH, such as 24 or 24@m0.5, repeated for each copy
 }
 
 Options is cli.Cli {
-  motor as "-m --motor SPEED", period as "-p --period TIME", gears as "TEETH"
+  motor as "-m --motor SPEED", period as "-p --period TIME", gears as "GEAR"
 }
 
 type Refusal { message: Text }
 
 fn refuse(take message: Text) -> never { fail Refusal { message } }
-
-fn read_teeth(text: Str) -> Teeth {
-  if not text.bytes.all(byte => byte.is_digit()) or text.bytes.all(byte => byte == '0') {
-    refuse("\"{text}\" isn't a tooth count, which is a whole number from 1 to {max_teeth}")
-  }
-
-  if text.to_int() is some(number) and Teeth.of(number) is some(teeth) { return teeth }
-  refuse("a gear of {text} teeth would overflow the arithmetic: the limit is {max_teeth}")
-}
 
 // Whether the motor's turns take just as long as the ornament's should.
 spec fn is_ratio_of(ratio: Ratio, motor: Fraction, wanted: Fraction) -> Bool {
@@ -95,8 +89,14 @@ fn report_best(gears: [Gear], motor: Fraction, wanted: Fraction) -> Text {
       and result == text
   }
 
-  best = search.best_train(gears, wanted_ratio(motor, wanted))
-    else refuse("the box needs at least two gears")
+  best = search.best_train(gears, wanted_ratio(motor, wanted)) else refuse(
+    if gears.size < 2 {
+      "the box needs at least two gears"
+    } else {
+      "no two gears in the box mesh, as each has a different pitch"
+    }
+  )
+
   report.describe(best, motor, wanted)
 }
 
@@ -106,10 +106,11 @@ fn answer_command_line() -> Text {
   }
 
   options = cli.read<Options>("gears")
-  answer(options.motor, options.period, () => options.gears.map(text => Gear {
-    teeth: read_teeth(text),
-    pitch: "",
-  }))
+  answer(options.motor, options.period, () => read_box(options))
+}
+
+fn read_box(options: Options) -> List<Gear> {
+  options.gears.map(word => words.read_gear(word)) catch bad { refuse(bad.message) }
 }
 
 fn main() -> u8 {

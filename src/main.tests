@@ -97,6 +97,7 @@ table Phrase   | text: Str {
   gear         | "59"
   gears        | "8 012 1625"
   zero         | "0"
+  marked       | "8@m1 24@M1"
   too_large    | "1626"
   signed       | "+9"
   negative     | "-9"
@@ -136,5 +137,77 @@ test "a missing option is reported" with scenarios {
   with_tool(() => {
     expect run_command("-m 1rpm 8 9").stderr.contains("--period")
     expect run_command("-p moon 8 9").stderr.contains("--motor")
+  })
+}
+
+test "each pair meshes, and one shaft can carry two pitches" with scenarios {
+  expected = """
+    Pair 1  8-tooth gear on the motor drives 32-tooth gear on shaft 1 (pitch lego)
+    Pair 2  12-tooth gear on shaft 1 drives 36-tooth gear on the ornament (pitch m1)
+    Ratio   12:1 (motor turns to ornament turns)
+    Wanted  12h per turn
+    Actual  12h per turn
+    Drift   none, the train is exact
+
+    """
+
+  with_tool(() => {
+    expect run_command("--motor 1h --period 12h 10@m1 120@lego 12@m1 36@M1 8@lego 32@lego")
+      == CommandResult { stdout: expected }
+  })
+}
+
+test "the smallest driver gets the driven gear that it meshes with" with scenarios {
+  expected = """
+    Pair 1  8-tooth gear on the motor drives 40-tooth gear on shaft 1 (pitch b)
+    Pair 2  10-tooth gear on shaft 1 drives 30-tooth gear on the ornament (pitch a)
+    Ratio   15:1 (motor turns to ornament turns)
+    Wanted  15h per turn
+    Actual  15h per turn
+    Drift   none, the train is exact
+
+    """
+
+  with_tool(() => {
+    expect run_command("--motor 1h --period 15h 8@b 40@b 10@a 30@a")
+      == CommandResult { stdout: expected }
+  })
+}
+
+test "of several pitches that would do, unmarked goes first, and then the first by name"
+    with scenarios {
+  expected = """
+    Pair 1  10-tooth gear on the motor drives 30-tooth gear on shaft 1
+    Pair 2  10-tooth gear on shaft 1 drives 30-tooth gear on the ornament (pitch lego)
+    Ratio   9:1 (motor turns to ornament turns)
+    Wanted  9h per turn
+    Actual  9h per turn
+    Drift   none, the train is exact
+
+    """
+
+  with_tool(() => {
+    expect run_command("--motor 1h --period 9h 10@lego 30@lego 10@m1 30@m1 30@m1 10 30")
+      == CommandResult { stdout: expected }
+  })
+}
+
+test "a bad pitch is refused, and so is a box in which no two gears mesh" with scenarios {
+  with_tool(() => {
+    expect_refusal("--motor 1rph --period moon 10@m1", "the box needs at least two gears")
+    expect_refusal(
+      "--motor 1rph --period moon 10@m1 60@lego 24",
+      "no two gears in the box mesh, as each has a different pitch",
+    )
+
+    expect_refusal(
+      "--motor 1rph --period moon 10 60 24@",
+      "\"24@\" has a bad pitch: a pitch is 1 to 20 ASCII letters, digits, dots or hyphens",
+    )
+
+    expect_refusal(
+      "--motor 1rph --period moon @m1 10 60",
+      "\"@m1\" doesn't start with a tooth count, which is a whole number from 1 to 1625",
+    )
   })
 }

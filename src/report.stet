@@ -54,11 +54,12 @@ fn timing_of(train: Train, motor: Fraction, wanted: Fraction) -> Timing {
 fn pair_lines(pairs: [Pair]) -> Text {
   var lines = ""
   for index, pair in pairs {
-    Pair { driver, driven, .. } = pair
+    Pair { driver, driven, pitch } = pair
     from = if index == 0 { "the motor" } else { "shaft {index}" }
     to = if index + 1 == pairs.size { "the ornament" } else { "shaft {index + 1}" }
+    mark = if pitch.is_empty() { "" } else { " (pitch {pitch})" }
     lines.add(
-      "Pair {index + 1}  {driver}-tooth gear on {from} drives {driven}-tooth gear on {to}\n"
+      "Pair {index + 1}  {driver}-tooth gear on {from} drives {driven}-tooth gear on {to}{mark}\n"
     )
   }
 
