@@ -1,7 +1,7 @@
 // The box sorted by pitch, and the ways in which a train's tooth counts can be made to mesh.
 must only panic explicitly
 
-import ./gear { Gear, Pair, Pitch }
+import ./gear { Gear, Pair, Pitch, teeth_by_pitch }
 import ./stock { Stock }
 import ./train { Side, Teeth, Train }
 
@@ -12,9 +12,7 @@ pub type Drawer { pub readonly pitch: Pitch, pub readonly stock: Stock, teeth: L
 pub type Drawers { pub readonly all: List<Drawer> }
 
 pub fn Drawers.new(gears: [Gear]) -> Drawers {
-  var by_pitch = Map<Pitch, List<Teeth>>()
-  for gear in gears { by_pitch.get_or_insert(gear.pitch, []).push(gear.teeth) }
-
+  by_pitch = teeth_by_pitch(gears)
   var all = List<Drawer>()
   for pitch in by_pitch.keys().sorted() {
     if by_pitch.get(pitch) is some(teeth) and teeth.size >= 2 {

@@ -1,5 +1,5 @@
 // Gears that have pitches, and the pairs that they make.
-must not panic
+must only panic explicitly
 
 import ./train { Side, Teeth, Train, max_pairs }
 
@@ -7,6 +7,35 @@ import ./train { Side, Teeth, Train, max_pairs }
 pub type Pitch = Text
 
 pub data Gear { teeth: Teeth, pitch: Pitch }
+
+pub spec fn count_of_pitch(gears: [Gear], pitch: Pitch) -> Int {
+  gears.count(gear => gear.pitch == pitch)
+}
+
+// Returns each gear that's the only one of its pitch, in order of pitch.
+pub fn alone_in(gears: [Gear]) -> List<Gear> {
+  claim every gear: Gear {
+    result.has(gear) == (gears.has(gear) and count_of_pitch(gears, gear.pitch) == 1)
+  }
+
+  claim every j in 0..result.size {
+    every i in 0..j { result[i].pitch < result[j].pitch }
+  }
+
+  by_pitch = teeth_by_pitch(gears)
+  var alone = List<Gear>()
+  for pitch in by_pitch.keys().sorted() {
+    if by_pitch.get(pitch) is some([teeth]) { alone.push(Gear { teeth, pitch }) }
+  }
+
+  alone
+}
+
+pub fn teeth_by_pitch(gears: [Gear]) -> Map<Pitch, List<Teeth>> {
+  var by_pitch = Map<Pitch, List<Teeth>>()
+  for gear in gears { by_pitch.get_or_insert(gear.pitch, []).push(gear.teeth) }
+  by_pitch
+}
 
 // Both gears have the one pitch, so a pair always meshes.
 pub data Pair { driver: Teeth, driven: Teeth, pitch: Pitch }

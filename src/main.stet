@@ -7,7 +7,7 @@ import cli
 import io
 import system
 import ./fraction { Fraction }
-import ./gear { Gear }
+import ./gear { Gear, alone_in }
 import ./period
 import ./report
 import ./search
@@ -85,7 +85,7 @@ fn report_best(gears: [Gear], motor: Fraction, wanted: Fraction) -> Text {
   // What's returned is the report of the train that won, as it was written.
   claim if succeeds {
     last search.best_train returned some(winner)
-      and last report.describe(winner, motor, wanted) returned text
+      and last report.describe(winner, alone_in(gears), motor, wanted) returned text
       and result == text
   }
 
@@ -97,7 +97,7 @@ fn report_best(gears: [Gear], motor: Fraction, wanted: Fraction) -> Text {
     }
   )
 
-  report.describe(best, motor, wanted)
+  report.describe(best, alone_in(gears), motor, wanted)
 }
 
 fn answer_command_line() -> Text {

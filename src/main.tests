@@ -125,7 +125,10 @@ test "every gear that's typed is searched, however the command line is read" (
   gears = any_box(size + 2, kinds)
   best =
     search.best_train(unmarked(gears), Ratio { motor: minutes, ornament: 7 }) else panic("no train")
-  expected = CommandResult { stdout: report.describe(best, Fraction(420), Fraction(60 * minutes)) }
+  expected = CommandResult {
+    stdout: report.describe(best, [], Fraction(420), Fraction(60 * minutes)),
+  }
+
   box = gears.map(gear => "{gear}").join(" ")
   with_tool(() => {
     expect run_command("--motor 7m --period {minutes}m {box}") == expected
@@ -209,5 +212,25 @@ test "a bad pitch is refused, and so is a box in which no two gears mesh" with s
       "--motor 1rph --period moon @m1 10 60",
       "\"@m1\" doesn't start with a tooth count, which is a whole number from 1 to 1625",
     )
+  })
+}
+
+test "each gear that's the only one of its pitch gets a line at the end" with scenarios {
+  expected = """
+    Pair 1  30-tooth gear on the motor drives 20-tooth gear on the ornament (pitch m0.5)
+    Ratio   2:3 (motor turns to ornament turns)
+    Wanted  1h per turn
+    Actual  40m per turn
+    Drift   20m fast per turn (33.333%)
+    Note    the motor alone, with no gears, does at least as well
+    Alone   24 has nothing to mesh with
+    Alone   20@48dp has nothing to mesh with
+    Alone   24@m0.50 has nothing to mesh with
+
+    """
+
+  with_tool(() => {
+    expect run_command("--motor 1h --period 1h 24@m0.50 20@m0.5 30@m0.5 24 20@48dp")
+      == CommandResult { stdout: expected }
   })
 }

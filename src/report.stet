@@ -3,11 +3,11 @@ must only panic explicitly
 
 import big { Integer }
 import ./fraction { Fraction, power_of_ten }
-import ./gear { Pair, teeth_in }
+import ./gear { Gear, Pair, teeth_in }
 import ./train { Train, max_pairs }
 
 // `motor` and `wanted` are the seconds that a turn of the motor takes and of the ornament should.
-pub fn describe(pairs: [Pair], motor: Fraction, wanted: Fraction) -> Text {
+pub fn describe(pairs: [Pair], alone: [Gear], motor: Fraction, wanted: Fraction) -> Text {
   require pairs.size <= max_pairs
 
   // The drift that's shown is that of the train that's shown.
@@ -25,6 +25,11 @@ pub fn describe(pairs: [Pair], motor: Fraction, wanted: Fraction) -> Text {
   report.add("Drift   {drift_text(drift, wanted)}\n")
   if motor.minus(wanted).abs().minus(drift.abs()).sign() <= 0 {
     report.add("Note    the motor alone, with no gears, does at least as well\n")
+  }
+
+  for gear in alone {
+    mark = if gear.pitch.is_empty() { "" } else { "@{gear.pitch}" }
+    report.add("Alone   {gear.teeth}{mark} has nothing to mesh with\n")
   }
 
   report

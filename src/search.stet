@@ -3,7 +3,7 @@ must only panic explicitly
 
 import ./contest { Contest }
 import ./drawers { Drawers }
-import ./gear { Gear, Pair, Pitch, is_in_box, rank_of, sorted_teeth, teeth_in }
+import ./gear { Gear, Pair, Pitch, count_of_pitch, is_in_box, rank_of, sorted_teeth, teeth_in }
 import ./sieve { sieve }
 import ./stock { Stock }
 import ./sweep { sweep }
@@ -23,7 +23,7 @@ pub fn best_train(gears: [Gear], wanted: Ratio) -> List<Pair>? {
   }
 
   // A box with two gears of one pitch gets a train of one to three pairs.
-  claim (result is not none) == any pitch: Pitch { gears.count(gear => gear.pitch == pitch) >= 2 }
+  claim (result is not none) == any pitch: Pitch { count_of_pitch(gears, pitch) >= 2 }
   claim if result is some(found) { is_candidate(gears, found) }
 
   // No train in the box keeps better time, in whatever order its pairs are.
