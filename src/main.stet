@@ -1,4 +1,4 @@
-// gears --motor SPEED --period TIME GEAR...
+// gears --motor SPEED --period TIME [--box FILE] GEAR...
 //
 // Prints the train of up to three gear pairs that comes closest to one turn in that period.
 must only panic explicitly
@@ -19,14 +19,17 @@ import ./words
 // A TIME is moon, pregnancy, term, or amounts in s, m, h, d and w, such as 29d12h44m or 1/3h.
 // A PITCH is a name of 1 to 20 letters, digits, dots or hyphens. Gears only mesh within one pitch,
 // and unmarked gears only with each other.
+// In a FILE, spaces, tabs or line ends separate the gears, and # starts a comment. A line that
+// starts with @PITCH gives that pitch to its unmarked gears.
 data Options {
   motor: Text,        // its speed in rps, rpm, rph or rpd, or the TIME of one turn
   period: Text,       // how long one turn of the ornament should take
+  box: cli.File?,     // a file of more gears
   gears: List<Text>,  // TEETH or TEETH@PITCH, such as 24 or 24@m0.5, repeated for each copy
 }
 
 Options is cli.Cli {
-  motor as "-m --motor SPEED", period as "-p --period TIME", gears as "GEAR"
+  motor as "-m --motor SPEED", period as "-p --period TIME", box as "-b --box FILE", gears as "GEAR"
 }
 
 type Refusal { message: Text }
@@ -110,7 +113,13 @@ fn answer_command_line() -> Text {
 }
 
 fn read_box(options: Options) -> List<Gear> {
-  options.gears.map(word => words.read_gear(word)) catch bad { refuse(bad.message) }
+  typed = options.gears.map(word => words.read_gear(word)) catch bad { refuse(bad.message) }
+  file = options.box else return typed
+
+  // A reader is used so that the file can be a pipe.
+  contents = io.reader(file.path()).read_all() catch e { refuse("can't read {e.unquoted()}") }
+  listed = words.read_lines(contents) catch bad { refuse("{file.text()}, {bad.message}") }
+  typed + listed
 }
 
 fn main() -> u8 {

@@ -1,5 +1,5 @@
 // These tests run the real main on a simulated machine.
-import server/scenarios { CommandResult, run_command }
+import server/scenarios { CommandResult, run_command, write_file }
 import ./helpers { BoxSize, Sizes, any_box, unmarked }
 
 fn with_tool(scene: fn()) { scenarios.run(main, autostart: false, scene) }
@@ -232,5 +232,51 @@ test "each gear that's the only one of its pitch gets a line at the end" with sc
   with_tool(() => {
     expect run_command("--motor 1h --period 1h 24@m0.50 20@m0.5 30@m0.5 24 20@48dp")
       == CommandResult { stdout: expected }
+  })
+}
+
+test "a file's gears are added to those on the command line" with scenarios {
+  expected = """
+    Pair 1  8-tooth gear on the motor drives 60-tooth gear on shaft 1 (pitch m0.5)
+    Pair 2  10-tooth gear on shaft 1 drives 73-tooth gear on shaft 2 (pitch m0.5)
+    Pair 3  89-tooth gear on shaft 2 drives 96-tooth gear on the ornament (pitch 48dp)
+    Ratio   5256:89 (motor turns to ornament turns)
+    Wanted  29d 12h 44m 2.89s per turn
+    Actual  29d 12h 40m 26.966s per turn
+    Drift   3m 35.923s fast per turn (0.00846%)
+
+    """
+
+  with_tool(() => {
+    write_file(
+      "box.txt",
+      "\u{feff}# The scrap box, 3 drawers\r\n@m0.5 8 10 10 11 59 60 73   # from a printer\r\n\r\n"
+        + "@48DP\t12 36 89 96 24@lego\r\n8@lego 40@lego #56@lego is cracked\r\n15 127",
+    )
+
+    expect run_command("--motor 12h --period moon --box box.txt 48@48dp")
+      == CommandResult { stdout: expected }
+  })
+}
+
+test "only the last box file is read" with scenarios {
+  with_tool(() => {
+    write_file("a.txt", "10 20")
+    write_file("b.txt", "30")
+    expect run_command("-m 1h -p 2h --box missing.txt -b a.txt -b b.txt 10")
+      == run_command("-m 1h -p 2h 10 30")
+  })
+}
+
+test "a file's refusal names it" with scenarios {
+  with_tool(() => {
+    write_file("box.txt", "# drawer 1\n@m1 10 60\n12 @lego 40\n")
+    expect_refusal(
+      "--motor 1rph --period moon --box box.txt",
+      "box.txt, line 3: \"@lego\" doesn't start with a tooth count, which is a whole number from 1 "
+        + "to 1625",
+    )
+
+    expect_refusal("-m 1h -p 2h -b gone.txt 10 20", "can't read gone.txt: no such file or folder")
   })
 }

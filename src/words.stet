@@ -1,4 +1,4 @@
-// Reads gears as the user writes them.
+// Reads gears as the user writes them, on the command line or in a box file.
 must only panic explicitly
 
 import ./gear { Gear, Pitch }
@@ -10,11 +10,38 @@ pub data BadWord { message: Text }
 
 fn reject(take message: Text) -> never { fail BadWord { message } }
 
-// Reads TEETH or TEETH@PITCH.
-pub fn read_gear(word: Str) -> Gear {
+const byte_order_mark = "\u{feff}"
+const line_ends = ascii_set("\r\n")
+const blanks = ascii_set(" \t")
+
+// Reads a box file's gears. A failure's message starts with the number of its line.
+pub fn read_lines(contents: [u8]) -> List<Gear> {
+  // Bytes that aren't UTF-8 are harmless in a comment, and make a bad word anywhere else.
+  text = contents.utf8_lossy().trim_prefix(byte_order_mark).replace("\r\n", "\n")
+  var gears = List<Gear>()
+  for index, line in text.split_in(line_ends) {
+    read_line(line, edit gears) catch bad { reject("line {index + 1}: {bad.message}") }
+  }
+
+  gears
+}
+
+fn read_line(line: Str, edit gears: List<Gear>) {
+  var pitch: Pitch = ""
+  for at, word in line.cut('#').0.split_in(blanks).filter(part => not part.is_empty()) {
+    if at == 0 and word.strip_prefix("@") is some(name) {
+      pitch = read_pitch(name, word)
+    } else {
+      gears.push(read_gear(word, pitch))
+    }
+  }
+}
+
+// Reads TEETH@PITCH, or TEETH for a gear of the usual pitch.
+pub fn read_gear(word: Str, usual_pitch: Str = "") -> Gear {
   (digits, mark) = word.cut('@')
   teeth = read_teeth(digits, word)
-  Gear { teeth, pitch: if mark is some(name) { read_pitch(name, word) } else { "" } }
+  Gear { teeth, pitch: if mark is some(name) { read_pitch(name, word) } else { usual_pitch } }
 }
 
 fn read_teeth(digits: Str, word: Str) -> Teeth {
