@@ -14,9 +14,8 @@ pub type Contest {
   claim if @leader is some(train) { @can_build(train) }
   claim if @leader is some(train) { train.is_whole() and train.is_rising() }
 
-// The stock's test is the quicker, so it goes first.
-pub fn Contest.can_build(self, train: Train) -> Bool {
-  @stock.can_build(train) and @drawers.can_build(train)
+pub spec fn Contest.can_build(self, train: Train) -> Bool {
+  @stock.can_build(train) and @drawers.can_mesh(train)
 }
 
 // Whether the box can build this train, and it's better than the leader. A search has found the
@@ -56,7 +55,7 @@ pub fn Contest.enter(edit self, train: Train) -> Bool {
   claim @follows(old self) and not @has_challenger(train)
 
   if @leader is some(leader) and not train.beats(leader, @wanted) { return false }
-  if not @can_build(train) { return false }
+  if not @stock.can_build(train) or not @drawers.can_build(train) { return false }
   proof if @leader is some(before) {
     prove every other: Train {
       if is_better(other, train, @wanted) { is_better(other, before, @wanted) }

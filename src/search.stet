@@ -3,7 +3,10 @@ must only panic explicitly
 
 import ./contest { Contest }
 import ./drawers { Drawers }
-import ./gear { Gear, Pair, Pitch, count_of_pitch, is_in_box, rank_of, sorted_teeth, teeth_in }
+import ./gear {
+  Gear, Pair, Pitch, count_of_pitch, is_in_box, rank_of, rising_drivers_stay, sorted_teeth,
+  teeth_in,
+}
 import ./sieve { sieve }
 import ./stock { Stock }
 import ./sweep { sweep }
@@ -59,7 +62,35 @@ pub fn best_train(gears: [Gear], wanted: Ratio) -> List<Pair>? {
   var contest = Contest(Drawers(gears), wanted)
 
   search(edit contest, steps_for(contest.drawers))
-  contest.drawers.arrange(try contest.leader)
+  prove every pairs: List<Pair> { contest.drawers.holds(pairs) == is_in_box(gears, pairs) } by {
+    contest.drawers.holds_the_box(gears, pairs)
+  }
+
+  prove every other: List<Pair> {
+    if is_in_box(gears, other) {
+      contest.leader is some(winner)
+        and (sorted_teeth(other) == winner or is_better(winner, sorted_teeth(other), wanted))
+    }
+  } by {
+    prove contest.drawers.can_mesh(sorted_teeth(other))
+    prove not contest.has_challenger(sorted_teeth(other))
+    if contest.leader is some(winner) { one_is_better(winner, sorted_teeth(other), wanted) }
+  }
+
+  proof contest.drawers.can_mesh_a_train()
+  prove (contest.leader is none) == contest.drawers.all.is_empty()
+  leader = try contest.leader
+  best = contest.drawers.arrange(leader)
+  prove best is some(found) and sorted_teeth(found) == leader
+  prove every other: List<Pair> {
+    if is_candidate(gears, other) and sorted_teeth(other) == leader {
+      contest.drawers.is_way(leader, other)
+    }
+  } by {
+    rising_drivers_stay(other)
+  }
+
+  best
 }
 
 // The sweep takes about the same time on any box with this many sizes, counting those of each

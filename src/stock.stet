@@ -203,12 +203,24 @@ pub spec fn is_by_product(sides: [Side]) -> Bool {
 // Where some sides' gears came from: this stock, or those of other pitches.
 pub type Origin = own | foreign
 
+// Whether this side is one of the shorter ones, with one more gear from this stock.
+pub spec fn Stock.makes(self, shorter: [Side], origin: Origin, side: Side) -> Bool {
+  side.size > 0 and side.is_rising() and match origin {
+    :own => @has(side) and shorter.has(side.rest())
+    :foreign => any at, gear in side.gears() { @copies[gear] > 0 and shorter.has(side.without(at)) }
+  }
+}
+
 // Returns each way to add one gear to one of these sides and get a product in the window, smallest
 // product first.
 pub fn Stock.longer_sides(self, sides: [Side], origin: Origin, window: Window) -> List<Side> {
   proved require every side in sides { side.size < max_pairs }
   claim every size in 0..max_pairs {
-    if @is_listed(sides, size, Window.everything()) { @is_listed(result, size + 1, window) }
+    if are_rising(sides, size) { are_rising(result, size + 1) }
+  }
+
+  claim every wanted: Side {
+    if @makes(sides, origin, wanted) and window.has(wanted.product()) { result.has(wanted) }
   }
 
   claim is_by_product(result)
@@ -222,18 +234,10 @@ pub fn Stock.longer_sides(self, sides: [Side], origin: Origin, window: Window) -
     }
 
     invariant every wanted: Side {
-      if wanted.size > 0 and @offers(wanted, window) and sides[..at].has(wanted.rest()) {
-        longer.has(wanted)
-      }
+      if @makes(sides[..at], origin, wanted) and window.has(wanted.product()) { longer.has(wanted) }
     }
 
     @add_longer(side, origin, window, edit longer)
-  }
-
-  prove every wanted: Side {
-    if wanted.size > 0 and @offers(wanted, window) {
-      @offers(wanted.rest(), Window.everything()) and wanted.rest().size == wanted.size - 1
-    }
   }
 
   longer.sort_by_int(side => side.product())
@@ -255,13 +259,16 @@ inline fn Stock.add_longer(
 
   claim every kept in old longer { longer.has(kept) }
   claim every wanted: Side {
-    if wanted.size > 0 and @offers(wanted, window) and wanted.rest() == side { longer.has(wanted) }
+    if @makes([side], origin, wanted) and window.has(wanted.product()) { longer.has(wanted) }
   }
 
   sizes = @next_sizes(side, origin, window)
   for at, size in sizes {
     invariant every done in sizes[..at] {
-      if side.copies_of(done) < @copies[done] { longer.has(side.plus(done)) }
+      match origin {
+        :own => side.copies_of(done) >= @copies[done] or longer.has(side.plus(done))
+        :foreign => longer.has(side.including(done))
+      }
     }
 
     match origin {
@@ -271,10 +278,19 @@ inline fn Stock.add_longer(
   }
 
   prove every wanted: Side {
-    if wanted.size > 0 and @offers(wanted, window) and wanted.rest() == side { longer.has(wanted) }
+    if @makes([side], origin, wanted) and window.has(wanted.product()) { longer.has(wanted) }
   } by {
-    wanted.splits()
-    prove sizes.has(wanted.last())
+    if origin is :own {
+      wanted.splits()
+      prove sizes.has(wanted.last())
+    } else {
+      prove every at, gear in wanted.gears() {
+        if @copies[gear] > 0 and wanted.without(at) == side { longer.has(wanted) }
+      } by {
+        wanted.splits_at(at)
+        prove sizes.has(gear)
+      }
+    }
   }
 }
 
@@ -322,9 +338,11 @@ pub proof fn Stock.count_shrinks(
 
 // A stock's own gears are added in rising order, so that no choice of them comes up twice.
 inline fn Stock.next_sizes(self, side: Side, origin: Origin, window: Window) -> [Teeth] {
-  claim every size in result { side.last() <= size }
+  claim every size in result { origin is :foreign or side.last() <= size }
   claim every size: Teeth {
-    if side.last() <= size and @copies[size] > 0 and window.has(side.product() * size) {
+    if (origin is :foreign or side.last() <= size)
+        and @copies[size] > 0
+        and window.has(side.product() * size) {
       result.has(size)
     }
   }

@@ -7,6 +7,7 @@ must only panic explicitly
 
 import masks
 import ./contest { Contest }
+import ./mixes { Mix, has_a_mix, is_in_mix, is_one, is_three, is_two, no_train_is_missed }
 import ./screen { Band, block_size }
 import ./stock { Origin, Stock, are_rising, is_by_product }
 import ./train { Pairs, Side, Train, max_pairs, max_teeth }
@@ -24,16 +25,29 @@ pub fn sweep(edit contest: Contest, most_listed: Size = max_listed) {
   }
 
   count = contest.drawers.all.size
+  prove every train: Train {
+    if contest.has_challenger(train) { has_a_mix(contest.drawers, train) }
+  } by {
+    no_train_is_missed(contest.drawers, train)
+  }
+
   for pairs in 1..=max_pairs {
+    invariant contest.follows(old contest)
     invariant every train: Train {
       if contest.has_challenger(train) { train.drivers.size >= pairs }
     }
 
+    spec before = contest
     for first in 0..count {
+      invariant contest.follows(before)
+      invariant every mix: Mix, train: Train {
+        if is_left(contest, pairs, mix, train) { mix.first >= first }
+      }
+
       match Pairs(pairs) {
-        1 => sweep_windows(edit contest, [Side.empty()], first, :own, most_listed)
+        1 => sweep_ones(edit contest, first, most_listed)
         2 => sweep_twos(edit contest, first, most_listed)
-        3 => for second in first..count { sweep_threes(edit contest, first, second, most_listed) }
+        3 => sweep_threes(edit contest, first, most_listed)
       }
     }
 
@@ -41,32 +55,153 @@ pub fn sweep(edit contest: Contest, most_listed: Size = max_listed) {
   }
 }
 
-fn stock_in(contest: Contest, drawer: Size) -> read Stock { contest.drawers.all[drawer].stock }
+// Whether this is a challenger of this many pairs, in a mix that's to be swept.
+spec fn is_left(contest: Contest, pairs: Int, mix: Mix, train: Train) -> Bool {
+  contest.has_challenger(train)
+    and train.drivers.size == pairs
+    and mix.is_swept(contest.drawers.all.size, pairs)
+    and is_in_mix(contest.drawers, mix, train)
+}
+
+fn stock_in(contest: Contest, drawer: Size) -> read Stock {
+  require drawer < contest.drawers.all.size
+
+  contest.drawers.all[drawer].stock
+}
 
 fn origin_if(is_own: Bool) -> Origin {
   if is_own { :own } else { :foreign }
 }
 
-fn ones_in(contest: Contest, drawer: Size) -> List<Side> {
-  stock_in(contest, drawer).longer_sides([Side.empty()], :own, Window.everything())
+fn ones_in(contest: Contest, first: Size) -> List<Side> {
+  require first < contest.drawers.all.size
+  claim are_rising(result, 1) and result.size <= max_teeth
+  claim every side: Side {
+    if is_one(contest.drawers, first, side) { result.has(side) }
+  }
+
+  claim every Stock.longer_sides returned sides { sides.size <= max_teeth }
+
+  proof stock_in(contest, first).count_is_limited([Side.empty()], :own, Window.everything())
+  stock_in(contest, first).longer_sides([Side.empty()], :own, Window.everything())
+}
+
+fn twos_in(contest: Contest, first: Size, second: Size) -> List<Side> {
+  require first <= second < contest.drawers.all.size
+  claim are_rising(result, 2) and result.size <= max_teeth * max_teeth
+  claim every side: Side {
+    if is_two(contest.drawers, first, second, side) { result.has(side) }
+  }
+
+  claim every Stock.longer_sides returned sides { sides.size <= max_teeth * max_teeth }
+
+  (ones, origin) = (ones_in(contest, first), origin_if(second == first))
+  proof ones_make_twos(contest, ones, first, second)
+  proof stock_in(contest, second).count_is_limited(ones, origin, Window.everything())
+  stock_in(contest, second).longer_sides(ones, origin, Window.everything())
+}
+
+proof fn ones_make_twos(contest: Contest, ones: [Side], first: Size, second: Size) {
+  require second < contest.drawers.all.size
+  require every side: Side {
+    if is_one(contest.drawers, first, side) { ones.has(side) }
+  }
+
+  claim every side: Side {
+    if is_two(contest.drawers, first, second, side) {
+      stock_in(contest, second).makes(ones, origin_if(second == first), side)
+    }
+  } by {
+    side.splits()
+    prove if second == first { is_one(contest.drawers, first, side.rest()) }
+  }
+}
+
+proof fn twos_make_threes(contest: Contest, twos: [Side], first: Size, second: Size, third: Size) {
+  require third < contest.drawers.all.size
+  require every side: Side {
+    if is_two(contest.drawers, first, second, side) { twos.has(side) }
+  }
+
+  claim every side: Side {
+    if is_three(contest.drawers, first, second, third, side) {
+      stock_in(contest, third).makes(twos, origin_if(third == second), side)
+    }
+  } by {
+    side.splits()
+    prove if third == second { is_two(contest.drawers, first, second, side.rest()) }
+  }
+}
+
+// Tries the trains that have just one pair, from this drawer.
+fn sweep_ones(edit contest: Contest, first: Size, most_listed: Size) {
+  require first < contest.drawers.all.size
+  claim contest.follows(old contest)
+  claim every mix: Mix, train: Train {
+    if is_left(contest, 1, mix, train) { mix.first != first }
+  }
+
+  claim every Stock.longer_sides returned sides { sides.size <= max(most_listed, 1) }
+
+  sweep_windows(edit contest, [Side.empty()], first, :own, most_listed)
 }
 
 // Tries the trains that have one pair from this drawer, and one from the same or a later one.
 fn sweep_twos(edit contest: Contest, first: Size, most_listed: Size) {
+  require first < contest.drawers.all.size
+  claim contest.follows(old contest)
+  claim every mix: Mix, train: Train {
+    if is_left(contest, 2, mix, train) { mix.first != first }
+  }
+
+  claim every Stock.longer_sides returned sides { sides.size <= max(most_listed, max_teeth) }
+
   ones = ones_in(contest, first)
   for second in first..contest.drawers.all.size {
+    invariant contest.follows(old contest)
+    invariant every mix: Mix, train: Train {
+      if is_left(contest, 2, mix, train) and mix.first == first { mix.second >= second }
+    }
+
+    proof ones_make_twos(contest, ones, first, second)
     sweep_windows(edit contest, ones, second, origin_if(second == first), most_listed)
   }
 }
 
-// Tries the trains that have a pair from each of these drawers, and a third pair. So that each mix
-// comes up once, a drawer that's used twice goes first, and three different ones go in order.
-fn sweep_threes(edit contest: Contest, first: Size, second: Size, most_listed: Size) {
-  twos = stock_in(contest, second)
-    .longer_sides(ones_in(contest, first), origin_if(second == first), Window.everything())
-  start = if second == first { 0 } else { second + 1 }
-  for third in start..contest.drawers.all.size {
-    sweep_windows(edit contest, twos, third, origin_if(third == second), most_listed)
+// Tries the trains that have three pairs, the first from this drawer. So that each mix comes up
+// once, a drawer that's used twice goes first, and three different ones go in order.
+fn sweep_threes(edit contest: Contest, first: Size, most_listed: Size) {
+  require first < contest.drawers.all.size
+  claim contest.follows(old contest)
+  claim every mix: Mix, train: Train {
+    if is_left(contest, 3, mix, train) { mix.first != first }
+  }
+
+  claim every Stock.longer_sides returned sides {
+    sides.size <= max(most_listed, max_teeth * max_teeth)
+  }
+
+  count = contest.drawers.all.size
+  for second in first..count {
+    invariant contest.follows(old contest)
+    invariant every mix: Mix, train: Train {
+      if is_left(contest, 3, mix, train) and mix.first == first { mix.second >= second }
+    }
+
+    spec before = contest
+    twos = twos_in(contest, first, second)
+    start = if second == first { 0 } else { second + 1 }
+    for third in start..count {
+      invariant contest.follows(before)
+      invariant every mix: Mix, train: Train {
+        if is_left(contest, 3, mix, train) and mix.first == first and mix.second == second {
+          mix.third >= third
+        }
+      }
+
+      proof twos_make_threes(contest, twos, first, second, third)
+      sweep_windows(edit contest, twos, third, origin_if(third == second), most_listed)
+    }
   }
 }
 
@@ -118,10 +253,18 @@ fn windows_for(stock: Stock, shorter: [Side], origin: Origin, most_listed: Size)
   }
 }
 
-// Whether this is a challenger, and these are all the sides that have one gear less than its own.
-spec fn extends(contest: Contest, shorter: [Side], train: Train) -> Bool {
+// Whether this is a challenger, and each of its sides is one of these with a gear from the drawer.
+spec fn extends(
+  contest: Contest,
+  shorter: [Side],
+  drawer: Size,
+  origin: Origin,
+  train: Train,
+) -> Bool {
   contest.has_challenger(train)
-    and contest.stock.is_listed(shorter, train.drivers.size - 1, Window.everything())
+    and drawer < contest.drawers.all.size
+    and stock_in(contest, drawer).makes(shorter, origin, train.drivers)
+    and stock_in(contest, drawer).makes(shorter, origin, train.driven)
 }
 
 // Tries the trains whose sides are each one of these, with one more gear from the drawer.
@@ -132,19 +275,17 @@ fn sweep_windows(
   origin: Origin,
   most_listed: Size,
 ) {
-  proved require any gears in 0..max_pairs {
-    contest.stock.is_listed(shorter, gears, Window.everything())
-  }
-
+  require drawer < contest.drawers.all.size
+  proved require any gears in 0..max_pairs { are_rising(shorter, gears) }
   claim contest.follows(old contest)
-  claim every train: Train { not extends(contest, shorter, train) }
+  claim every train: Train { not extends(contest, shorter, drawer, origin, train) }
   claim every Stock.longer_sides returned sides { sides.size <= max(most_listed, shorter.size) }
 
   windows = windows_for(stock_in(contest, drawer), shorter, origin, most_listed)
   for own_at, own in windows {
     invariant contest.follows(old contest)
     invariant every train: Train {
-      if extends(contest, shorter, train) {
+      if extends(contest, shorter, drawer, origin, train) {
         every done in windows[..own_at] { not done.has(train.drivers.product()) }
       }
     }
@@ -154,7 +295,7 @@ fn sweep_windows(
     for other_at, other in windows {
       invariant contest.follows(before)
       invariant every train: Train {
-        if extends(contest, shorter, train) and own.has(train.drivers.product()) {
+        if extends(contest, shorter, drawer, origin, train) and own.has(train.drivers.product()) {
           every done in windows[..other_at] { not done.has(train.driven.product()) }
         }
       }
@@ -166,10 +307,8 @@ fn sweep_windows(
         if contest.has_challenger(train)
             and own.has(train.drivers.product())
             and other.has(train.driven.product()) {
-          contest.stock.offers(train.drivers, own) and contest.stock.offers(train.driven, in_reach)
+          in_reach.has(train.driven.product())
         }
-      } by {
-        contest.stock.has_both_sides(train)
       }
 
       if in_reach.is_empty() { continue }

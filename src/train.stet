@@ -99,6 +99,22 @@ pub proof fn Side.splits(self) {
   claim if @is_rising() { @rest().is_rising() and @rest().last() <= @last() }
 }
 
+// The side without the gear at this place.
+pub spec fn Side.without(self, at: Int) -> Side {
+  require 0 <= at < @size
+
+  Side {
+    slots: [@slots[if at <= 0 { 1 } else { 0 }], @slots[if at <= 1 { 2 } else { 1 }], 1],
+    size: SideSize(max(Int(@size) - 1, 0)),
+  }
+}
+
+pub proof fn Side.splits_at(self, at: Int) {
+  require @is_rising(), 0 <= at < @size
+  claim @without(at).including(@gears()[at]) == self
+  claim @product() == @without(at).product() * @gears()[at]
+}
+
 pub fn Side.copies_of(self, size: Teeth) -> Int { @gears().count(gear => gear == size) }
 
 pub spec fn product_of(gears: [Teeth]) -> Int {
@@ -156,10 +172,22 @@ pub spec fn Side.sorted(gears: [Teeth]) -> Side {
 // Returns each order of a rising side's gears, as a dictionary would list them. If some of the
 // gears are equal, an order comes up again later.
 pub fn Side.orders(self) -> List<Side> {
+  proved require @size >= 1 and @is_rising()
+  claim every order in result { order.size == @size and Side.sorted(order.gears()) == self }
+
+  // No order is missing, or first comes up after a greater one.
+  claim every order: Side {
+    if order.size == @size and Side.sorted(order.gears()) == self {
+      result.has(order) and every at, listed in result {
+        listed.gears() <= order.gears() or result[..at].has(order)
+      }
+    }
+  }
+
   (a, b, c) = (@slots[0], @slots[1], @slots[2])
   if @size < 2 { return [self] }
   if @size == 2 { return [self, Side.of([b, a])] }
-  [
+  orders: List<Side> = [
     self,
     Side.of([a, c, b]),
     Side.of([b, a, c]),
@@ -167,6 +195,21 @@ pub fn Side.orders(self) -> List<Side> {
     Side.of([c, a, b]),
     Side.of([c, b, a]),
   ]
+
+  prove every order: Side {
+    if order.size == 3 and Side.sorted(order.gears()) == self { orders.has(order) }
+  } by {
+    (x, y, z) = (order.slots[0], order.slots[1], order.slots[2])
+    prove order == Side.of([x, y, z])
+    prove order == orders[0]
+      or order == orders[1]
+      or order == orders[2]
+      or order == orders[3]
+      or order == orders[4]
+      or order == orders[5]
+  }
+
+  orders
 }
 
 // Each driver turns the driven gear at the same position.
