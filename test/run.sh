@@ -24,6 +24,13 @@ expect_text out 'the train is exact'
 expect_exit 2 "$PROGRAM" --motor 1rph --period moon 10 1626
 expect_text err 'would overflow'
 
+# A box file can be a pipe, but not a folder.
+expect_exit 0 sh -c 'echo "@M1 10 20" | "$PROGRAM" --motor 1h --period 2h --box /dev/stdin'
+expect_text out '(pitch m1)'
+mkdir drawer
+expect_exit 2 "$PROGRAM" --motor 1h --period 2h --box drawer 10 20
+expect_text err "can't read drawer"
+
 # A report that can't be written has its own exit code.
 if [ -w /dev/full ]; then
   expect_exit 3 sh -c '"$PROGRAM" --motor 1h --period 2h 10 20 > /dev/full'
@@ -32,3 +39,5 @@ fi
 
 expect_exit 0 "$PROGRAM" --help
 expect_text out usage
+expect_text out TEETH@PITCH
+expect_text out --box
