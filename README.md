@@ -13,8 +13,19 @@ pregnancy, school term or any other period. It prints the closest train and its 
     Actual  29d 12h 45m 49.091s per turn
     Drift   1m 46.201s slow per turn (0.00416%)
 
-- **Gears** are tooth counts, listed once for each copy. For a box kept in a file, write
-  `$(cat box.txt)`. Any two gears are assumed to mesh, and the direction of turning is ignored.
+- **Gears** are written `TEETH` or `TEETH@PITCH`, as in `24`, `24@m0.5` or `8@lego`, once for each
+  copy. Copies are counted by teeth and pitch together. The direction of turning is ignored.
+- **A pitch** is a name of 1 to 20 ASCII letters, digits, dots or hyphens, in either case. It isn't
+  read as a number, so `m0.5` and `m0.50` differ. Two gears mesh just when they have the same pitch,
+  and unmarked gears only mesh with each other. Different pairs may have different pitches. A gear
+  that's the only one of its pitch gets an `Alone` line, in case it's a typing slip.
+- **`--box FILE`,** or `-b FILE`, adds a file's gears. They're separated by spaces, tabs or line
+  ends, and `#` starts a comment. If a line's first word is `@PITCH`, that's the pitch of its
+  unmarked gears. Windows line ends and a byte-order mark are fine.
+
+      @m0.5 8 10 10 60 24@lego   # from a printer
+      8@lego 15 127
+
 - **`--period`** is `moon` (29.530589 days), `pregnancy` (40 weeks), `term` (13 weeks), or amounts
   of those or of `s`, `m`, `h`, `d` and `w`, as in `266d`, `29d12h44m2.9s`, `1/3h` or `"2 moons"`.
 - **`--motor`** is a speed in `rps`, `rpm`, `rph` or `rpd`, such as `2.5rpm`, or the time of one
@@ -24,8 +35,12 @@ pregnancy, school term or any other period. It prints the closest train and its 
   shows more. Nothing that picks the winner is.
 - **Ties** go to fewer pairs, then fewer teeth in all, then smaller drivers, then smaller driven
   gears, comparing the smallest gear first.
+- **Pairs** are listed smallest driver first. If the winning tooth counts mesh in several ways, the
+  one that's shown has the smallest driven gear in pair 1, then in pair 2, then in pair 3. After
+  that the pairs' pitch names are compared in the same order, by ASCII, with unmarked first.
 - **Overflow.** A gear of more than 1625 teeth is refused, and so is a period-to-motor ratio whose
-  numerator or denominator, in lowest terms, is 2^63 or more. Bad input exits with 2.
+  numerator or denominator, in lowest terms, is 2^63 or more. Bad input exits with 2, as
+  does a file that can't be read, or a box in which no two gears mesh.
 
 ## How it works
 A train's timing depends only on the tooth products of its two sides, the drivers and the driven
@@ -36,30 +51,38 @@ in vector instructions, and compare the promising ones exactly in 128 bits.
   cross-multiplies it with the wanted ratio, less and plus the best error so far. One vector lane
   shows whether any whole number is close enough to be the other side's product, and so screens all
   the trains with that side. The few numbers that are close enough are split into the box's gears.
+  It ignores pitches until a train would take the lead, and then looks for a way to make it mesh.
 - **The sweep** takes over if that goes slowly, as it does where the box's products lie far apart.
   It sorts every choice of one, two or three gears by product, and screens 16 trains at once for
-  each choice of drivers. The order rules out the blocks on either side unseen.
+  each choice of drivers. The order rules out the blocks on either side unseen. Each mix of one,
+  two or three pitches is swept by itself, so no time goes on sides that couldn't mesh.
 
 | Box | Time for a run | Memory |
 |-|-|-|
-| Forty gears, or 77 million trains | under 1 ms | under 1 MB |
-| 800 gears in 400 sizes, for a moon, a pregnancy or a term | 0.3 to 0.8 ms | under 1 MB |
-| All 1625 sizes, for a ratio of 3.14159265358979 | 30 ms | 2.3 MB |
-| All 1625 sizes, for a ratio of 2.0000000001, which most sides tie for | 4 s | 5 MB |
+| Forty gears, or 77 million trains | under 1 ms | under 2 MB |
+| Forty gears in 3 or 20 pitches | 1 to 4 ms | under 2 MB |
+| 200 gears in three pitches, each with 8 to 127 teeth | 1 to 5 ms | under 2 MB |
+| 200 gears in three pitches, whose sizes lie far apart | up to 0.1 s | 6 MB |
+| 800 unmarked gears in 400 sizes, for a moon, a pregnancy or a term | 1.2 to 1.4 ms | under 2 MB |
+| All 1625 sizes, for a ratio of 3.14159265358979 | 50 ms | 3 MB |
+| All 1625 sizes, for a ratio of 2.0000000001, which most sides tie for | 5 s | 6 MB |
 
-About 0.3 ms of a run with 800 gears goes on starting the process and getting its arguments. If the
-sweep takes over, its time grows with the cube of the number of different sizes: 0.4 to 2 s for 400
-sizes, 40 s for 1227 and 70 s for 1527. It lists the sides a window of products at a time, so its
-memory levels off at about 400 MB. The sieve can take as much before it gives up.
+About 1 ms of a run with 800 gears goes on starting the process and getting its arguments. If the
+sweep takes over, its time grows with the cube of the number of different sizes, counting each
+pitch's separately: 0.4 to 2 s for 400 sizes, 40 s for 1227 and 70 s for 1527. It lists the sides a
+window of products at a time, so its memory levels off at about 400 MB. The sieve can take as much
+before it gives up. Each pitch that has two or more gears takes up to 16 KB more.
 
 ## What's checked
 **Proved of the search,** for every box and ratio that's accepted, whether the sieve finishes or
 hands over to the sweep. The claims are on `best_train` and `order_is_ignored` in src/search.stet.
-- A box of two or more gears gets a train, with one to three drivers and as many driven gears.
-- That train never uses more copies of a gear than the box holds.
-- No train that the box could build keeps better time, and ties go as described above. So neither
-  screen, and no shortcut, ever loses the winner.
-- The same box gives the same train, in whatever order it's listed.
+- A box gets a train just when two of its gears mesh. It has one to three pairs, listed smallest
+  driver first.
+- Each pair has one pitch, and the box holds each gear in that pitch, as many times as it's used.
+- No train that meshes and that the box could build keeps better time, and ties go as described
+  above. So neither screen, and no shortcut, ever loses the winner.
+- Of the ways to arrange the winning tooth counts, it's the first in the order described above.
+- The same box gives the same pairs, in whatever order it's listed.
 - The search always ends, and never overflows or panics.
 - No list of sides that the stock makes for the sweep has more than 2^24 in it. No limit is proved
   for the sieve's lists, which can be longer. The memory in bytes is only measured by hand, and a
@@ -67,6 +90,8 @@ hands over to the sweep. The claims are on `best_train` and `order_is_ignored` i
 
 **Proved of the report,** whenever one is made:
 - It's of the train that the search returned, for the exact ratio of the two times that were read.
+- The gears that it's given to call alone are just those that are the only one of their pitch, in
+  order of pitch.
 - If the run exits with 0, it has been printed whole and unchanged.
 - The drift is worked out exactly, from that train's gears.
 - The Drift line says "exact" just when that drift is zero, and otherwise has "slow" or "fast" the
@@ -77,14 +102,15 @@ Checked on every call: that the divisor which reduces a fraction really divides 
 The proofs of the ratio and the drift rest on that, since the library's gcd isn't proved.
 
 **Only tested:**
-- Reading the gears, the period and the motor's speed, passing them on, and refusing bad or
-  oversized ones. That this and the report never crash is only tested too.
+- Reading the gears, their pitches, the box file, the period and the motor's speed, passing them on,
+  and refusing bad or oversized ones. That this and the report never crash is only tested too.
 - That fractions are in lowest terms, so that a ratio which fits isn't refused.
-- Writing the report out: the Pair, Ratio, Wanted and Actual lines, turning a rounded figure into
-  digits and units, the percentage and the note. Generated reports are read back and compared with
-  exact figures.
+- Writing the report out: the Pair, Ratio, Wanted, Actual and Alone lines, turning a rounded figure
+  into digits and units, the percentage and the note. Generated reports are read back and compared
+  with exact figures.
 - The speed, and that the built program's vector code gives the right trains. It's compared with a
-  plain exhaustive search in exact fractions, on generated boxes and on one of forty gears.
+  plain exhaustive search in exact fractions, on generated boxes with and without pitches, and on a
+  few of forty gears.
 
 The scripts in test/ need Python 3. slow/large_sweep.sh takes about a minute, so it's run by hand,
 as `PROGRAM=tmp/gears slow/large_sweep.sh`.
