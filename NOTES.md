@@ -20,7 +20,7 @@
   refused for its size. A period that's out of the box's reach gets the closest train, with its
   large drift.
 - A carriage return on the command line is refused, as part of a bad gear.
-- A comment in a box file may hold any bytes, even ones that aren't UTF-8.
+- A box file may be a pipe, such as /dev/stdin. Its comments may hold bytes that aren't UTF-8.
 - Only the first bad word is reported, and the command line's gears are read before the file's.
 - Units can be in either case, and spelled out, as in `12 Hours`. `m` means minutes, and a number
   with no unit is refused.

@@ -117,7 +117,6 @@ pub proof fn Drawers.can_mesh_a_train(self) {
 
   if @all.first() is some(drawer) {
     own = [Pair { driver: drawer.teeth[0], driven: drawer.teeth[1], pitch: drawer.pitch }]
-    prove @holds(own)
     prove @can_mesh(sorted_teeth(own))
   }
 }
@@ -165,6 +164,7 @@ spec fn Drawers.places_of(self, pairs: [Pair]) -> (Int, Int, Int) {
   )
 }
 
+// The first, middle and last pair are all that there are, so their drawers have every gear.
 proof fn Drawers.uses_three_drawers(self, pairs: [Pair], size: Teeth) {
   require @holds(pairs)
   claim sorted_teeth(pairs).copies_of(size) <= @copies_among(@places_of(pairs), @all.size, size)
@@ -293,6 +293,7 @@ fn Drawers.choose_pitches(self, drivers: Side, driven: Side) -> List<Pair>? {
   thirds = if drivers.size == 3 { @pairs_at(drivers, driven, 2) } else { [] }
   if drivers.size == 3 and thirds.is_empty() { return none }
 
+  // A pair may have to give up its first pitch, if a later pair needs the same gear.
   for i, first in firsts {
     invariant every other: List<Pair> {
       if @is_match(drivers, driven, other) { not firsts[..i].has(other[0]) }
@@ -355,10 +356,6 @@ fn Drawers.pairs_at(self, drivers: Side, driven: Side, at: Size) -> List<Pair> {
     invariant every pitch: Pitch {
       pair = Pair { driver: a, driven: b, pitch }
       if @has_pair(pair) and @place_of(pitch) < place { pairs.has(pair) }
-    }
-
-    invariant every j in 0..pairs.size {
-      every i in 0..j { pairs[i].pitch < pairs[j].pitch }
     }
 
     if drawer.stock.copies[a] > 0 and drawer.stock.copies[b] > Int(a == b) {

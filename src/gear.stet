@@ -34,14 +34,7 @@ pub fn alone_in(gears: [Gear]) -> List<Gear> {
       every i in 0..j { alone[i].pitch < alone[j].pitch }
     }
 
-    prove every gear in alone { gear.pitch < pitch }
     if by_pitch.get(pitch) is some([teeth]) { alone.push(Gear { teeth, pitch }) }
-  }
-
-  prove every gear: Gear {
-    is_only(by_pitch, gear) == (gears.has(gear) and count_of_pitch(gears, gear.pitch) == 1)
-  } by {
-    prove gears.has(gear) == (gears.count(owned => owned == gear) > 0)
   }
 
   alone

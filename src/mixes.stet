@@ -58,6 +58,7 @@ pub spec fn has_a_mix(drawers: Drawers, train: Train) -> Bool {
   }
 }
 
+// The order of a train's pairs doesn't matter, so they're swapped until they're in a mix's order.
 pub proof fn no_train_is_missed(drawers: Drawers, train: Train) {
   require drawers.can_mesh(train)
   claim has_a_mix(drawers, train)

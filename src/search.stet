@@ -73,12 +73,10 @@ pub fn best_train(gears: [Gear], wanted: Ratio) -> List<Pair>? {
     }
   } by {
     prove contest.drawers.can_mesh(sorted_teeth(other))
-    prove not contest.has_challenger(sorted_teeth(other))
     if contest.leader is some(winner) { one_is_better(winner, sorted_teeth(other), wanted) }
   }
 
   proof contest.drawers.can_mesh_a_train()
-  prove (contest.leader is none) == contest.drawers.all.is_empty()
   leader = try contest.leader
   best = contest.drawers.arrange(leader)
   prove best is some(found) and sorted_teeth(found) == leader

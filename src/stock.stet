@@ -229,9 +229,6 @@ pub fn Stock.longer_sides(self, sides: [Side], origin: Origin, window: Window) -
   var longer = List<Side>()
   for at, side in sides {
     invariant longer.size <= sides[..at].sum(done => @next_sizes(done, origin, window).size)
-    invariant every size in 0..max_pairs {
-      if are_rising(sides, size) { are_rising(longer, size + 1) }
-    }
 
     invariant every wanted: Side {
       if @makes(sides[..at], origin, wanted) and window.has(wanted.product()) { longer.has(wanted) }
@@ -330,8 +327,6 @@ pub proof fn Stock.count_shrinks(
   } by {
     prove every a: Size, b: Size {
       if a <= b { min(@rank(a), @sizes.size) <= @rank(b) }
-    } by {
-      prove if @rank(b) < @sizes.size { @sizes[@rank(b)] >= b }
     }
   }
 }

@@ -82,7 +82,6 @@ fn ones_in(contest: Contest, first: Size) -> List<Side> {
 
   claim every Stock.longer_sides returned sides { sides.size <= max_teeth }
 
-  proof stock_in(contest, first).count_is_limited([Side.empty()], :own, Window.everything())
   stock_in(contest, first).longer_sides([Side.empty()], :own, Window.everything())
 }
 
@@ -96,7 +95,6 @@ fn twos_in(contest: Contest, first: Size, second: Size) -> List<Side> {
   claim every Stock.longer_sides returned sides { sides.size <= max_teeth * max_teeth }
 
   (ones, origin) = (ones_in(contest, first), origin_if(second == first))
-  proof ones_make_twos(contest, ones, first, second)
   proof stock_in(contest, second).count_is_limited(ones, origin, Window.everything())
   stock_in(contest, second).longer_sides(ones, origin, Window.everything())
 }
@@ -111,9 +109,6 @@ proof fn ones_make_twos(contest: Contest, ones: [Side], first: Size, second: Siz
     if is_two(contest.drawers, first, second, side) {
       stock_in(contest, second).makes(ones, origin_if(second == first), side)
     }
-  } by {
-    side.splits()
-    prove if second == first { is_one(contest.drawers, first, side.rest()) }
   }
 }
 
@@ -127,9 +122,6 @@ proof fn twos_make_threes(contest: Contest, twos: [Side], first: Size, second: S
     if is_three(contest.drawers, first, second, third, side) {
       stock_in(contest, third).makes(twos, origin_if(third == second), side)
     }
-  } by {
-    side.splits()
-    prove if third == second { is_two(contest.drawers, first, second, side.rest()) }
   }
 }
 
@@ -158,7 +150,6 @@ fn sweep_twos(edit contest: Contest, first: Size, most_listed: Size) {
 
   ones = ones_in(contest, first)
   for second in first..contest.drawers.all.size {
-    invariant contest.follows(old contest)
     invariant every mix: Mix, train: Train {
       if is_left(contest, 2, mix, train) and mix.first == first { mix.second >= second }
     }
@@ -188,11 +179,9 @@ fn sweep_threes(edit contest: Contest, first: Size, most_listed: Size) {
       if is_left(contest, 3, mix, train) and mix.first == first { mix.second >= second }
     }
 
-    spec before = contest
     twos = twos_in(contest, first, second)
     start = if second == first { 0 } else { second + 1 }
     for third in start..count {
-      invariant contest.follows(before)
       invariant every mix: Mix, train: Train {
         if is_left(contest, 3, mix, train) and mix.first == first and mix.second == second {
           mix.third >= third
