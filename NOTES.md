@@ -1,8 +1,10 @@
 # Notes
 
 ## Open questions
-- **Does a carriage return by itself end a line of a box file?** The ticket only names Windows line
-  ends. Here it does, so that a comment in an old Mac file can't hide the gears after it.
+- **Should the note on the motor alone be left out with `--turn opposite`?** With no gears, the
+  ornament turns the same way as the motor, so taking that hint means reversing the motor, which the
+  note doesn't say. It stays as it is, since `--turn` may change nothing but the Idler line. Read it
+  as being about timing only.
 
 ## Rules that must always hold
 1. No train that meshes and that my box could build keeps better time than the one I'm shown.
@@ -13,17 +15,22 @@
 5. The drift I'm shown is the drift of the train I'm shown, and it's only called exact if it is.
 6. The same box gives the same report, in whatever order I list it.
 7. A box of forty gears takes seconds at most, however they're divided among pitches.
+8. With `--turn`, if I do as the report says, the ornament turns the way I asked.
+9. `--turn` changes nothing in the report but the Idler line.
 
 ## Other rules
 - A train has at least one pair. The report adds a note if the motor by itself would do as well.
 - A box with fewer than two gears is refused, and so is one in which no two gears mesh. No box is
   refused for its size. A period that's out of the box's reach gets the closest train, with its
   large drift.
-- A carriage return on the command line is refused, as part of a bad gear.
+- The idler is the smallest gear that meshes among those that the train leaves over, by rule 2.
+- `--turn` compares the ornament with the motor as it runs now, before any reversing.
+- A carriage return by itself ends a line of a box file. On the command line it's refused, as part
+  of a bad gear.
 - A box file may be a pipe, such as /dev/stdin. Its comments may hold bytes that aren't UTF-8.
 - Only the first bad word is reported, and the command line's gears are read before the file's.
 - Units can be in either case, and spelled out, as in `12 Hours`. `m` means minutes, and a number
   with no unit is refused.
-- If an option is given twice, the last one counts.
+- If an option is given twice, the last one counts, and the earlier value isn't checked.
 - If the report can't be written, the exit code is 3, except that a closed pipe ends the run quietly
   with 141. Running out of memory exits with 102.
