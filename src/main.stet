@@ -1,4 +1,4 @@
-// gears --motor SPEED --period TIME [--box FILE] GEAR...
+// gears --motor SPEED --period TIME [--box FILE] [--turn WAY] GEAR...
 //
 // Prints the train of up to three gear pairs that comes closest to one turn in that period.
 must only panic explicitly
@@ -12,6 +12,7 @@ import ./period
 import ./report
 import ./search
 import ./train { Ratio }
+import ./turning { Way, reversal_for }
 import ./usual_command
 import ./words
 
@@ -21,15 +22,22 @@ import ./words
 // and unmarked gears only with each other.
 // In a FILE, spaces, tabs or line ends separate the gears, and # starts a comment. A line that
 // starts with @PITCH gives that pitch to its unmarked gears.
+// A WAY is same or opposite. If the train would turn the ornament the other way, an Idler line says
+// which spare gear to set between the two of a pair, or else to reverse the motor.
 data Options {
   motor: Text,        // its speed in rps, rpm, rph or rpd, or the TIME of one turn
   period: Text,       // how long one turn of the ornament should take
   box: cli.File?,     // a file of more gears
+  turn: Text?,        // how the ornament should turn, compared with the motor
   gears: List<Text>,  // TEETH or TEETH@PITCH, such as 24 or 24@m0.5, repeated for each copy
 }
 
 Options is cli.Cli {
-  motor as "-m --motor SPEED", period as "-p --period TIME", box as "-b --box FILE", gears as "GEAR"
+  motor as "-m --motor SPEED",
+  period as "-p --period TIME",
+  box as "-b --box FILE",
+  turn as "-t --turn WAY",
+  gears as "GEAR"
 }
 
 type Refusal { message: Text }
@@ -55,10 +63,15 @@ fn wanted_ratio(motor: Fraction, wanted: Fraction) -> Ratio {
   Ratio { motor: over, ornament: under }
 }
 
-fn answer(motor_text: Str, period_text: Str, read_gears: fn() -> List<Gear> fails Refusal) -> Text {
-  // The answer is the report for the two times that were typed.
+fn answer(
+  motor_text: Str,
+  period_text: Str,
+  way: Way?,
+  read_gears: fn() -> List<Gear> fails Refusal,
+) -> Text {
+  // The answer is the report for the two times that were typed, and the way that was asked for.
   claim if succeeds {
-    last report_best(_, turn, wanted_turn) returned text
+    last report_best(_, turn, wanted_turn, way) returned text
       and result == text
       and period.read_motor(motor_text) returned turn
       and period.read_period(period_text) returned wanted_turn
@@ -78,17 +91,23 @@ fn answer(motor_text: Str, period_text: Str, read_gears: fn() -> List<Gear> fail
     })
   }
 
-  report_best(read_gears(), motor, wanted)
+  report_best(read_gears(), motor, wanted, way)
 }
 
-fn report_best(gears: [Gear], motor: Fraction, wanted: Fraction) -> Text {
+fn report_best(gears: [Gear], motor: Fraction, wanted: Fraction, way: Way?) -> Text {
   // The whole box is searched, for the exact ratio of the two times.
   claim before search.best_train(box, ratio) { box == gears and is_ratio_of(ratio, motor, wanted) }
 
   // What's returned is the report of the train that won, as it was written.
   claim if succeeds {
     last search.best_train returned some(winner)
-      and last report.describe(winner, alone_in(gears), motor, wanted) returned text
+      and last report.describe(
+        winner,
+        reversal_for(gears, winner, way),
+        alone_in(gears),
+        motor,
+        wanted,
+      ) returned text
       and result == text
   }
 
@@ -100,16 +119,21 @@ fn report_best(gears: [Gear], motor: Fraction, wanted: Fraction) -> Text {
     }
   )
 
-  report.describe(best, alone_in(gears), motor, wanted)
+  report.describe(best, reversal_for(gears, best, way), alone_in(gears), motor, wanted)
 }
 
 fn answer_command_line() -> Text {
   if usual_command.read() is some(usual) {
-    return answer(usual.motor, usual.period, () => usual.gears)
+    return answer(usual.motor, usual.period, none, () => usual.gears)
   }
 
   options = cli.read<Options>("gears")
-  answer(options.motor, options.period, () => read_box(options))
+  way = options.turn.map(word => read_way(word))
+  answer(options.motor, options.period, way, () => read_box(options))
+}
+
+fn read_way(word: Str) -> Way {
+  Way.from_name(word.lower_ascii()) else refuse("--turn has to be same or opposite")
 }
 
 fn read_box(options: Options) -> List<Gear> {

@@ -92,6 +92,8 @@ table Phrase   | text: Str {
   period       | "--period moon"
   short_period | "-p 3h"
   joined       | "--period=term"
+  turn         | "--turn same"
+  short_turn   | "-t opposite"
   bare_motor   | "-m"
   bare_period  | "--period"
   gear         | "59"
@@ -126,7 +128,7 @@ test "every gear that's typed is searched, however the command line is read" (
   best =
     search.best_train(unmarked(gears), Ratio { motor: minutes, ornament: 7 }) else panic("no train")
   expected = CommandResult {
-    stdout: report.describe(best, [], Fraction(420), Fraction(60 * minutes)),
+    stdout: report.describe(best, :not_needed, [], Fraction(420), Fraction(60 * minutes)),
   }
 
   box = gears.map(gear => "{gear}").join(" ")
@@ -278,5 +280,145 @@ test "a file's refusal names it" with scenarios {
     )
 
     expect_refusal("-m 1h -p 2h -b gone.txt 10 20", "can't read gone.txt: no such file or folder")
+  })
+}
+
+test "one pair needs an idler to turn the same way as the motor" with scenarios {
+  expected = """
+    Pair 1  15-tooth gear on the motor drives 60-tooth gear on the ornament
+    Idler   14-tooth gear between the gears of pair 1
+    Ratio   4:1 (motor turns to ornament turns)
+    Wanted  4h per turn
+    Actual  4h per turn
+    Drift   none, the train is exact
+
+    """
+
+  with_tool(() => {
+    expect run_command("--motor 1h --period 4h --turn same 15 60 14 22")
+      == CommandResult { stdout: expected }
+  })
+}
+
+test "one pair already turns the opposite way" with scenarios {
+  expected = """
+    Pair 1  15-tooth gear on the motor drives 60-tooth gear on the ornament
+    Ratio   4:1 (motor turns to ornament turns)
+    Wanted  4h per turn
+    Actual  4h per turn
+    Drift   none, the train is exact
+
+    """
+
+  with_tool(() => {
+    expect run_command("--motor 1h --period 4h --turn opposite 15 60 14 22")
+      == CommandResult { stdout: expected }
+  })
+}
+
+test "the idler has its pair's pitch, so a smaller gear that's alone is passed over"
+    with scenarios {
+  expected = """
+    Pair 1  8-tooth gear on the motor drives 32-tooth gear on shaft 1 (pitch lego)
+    Pair 2  12-tooth gear on shaft 1 drives 36-tooth gear on the ornament (pitch m1)
+    Idler   7-tooth gear between the gears of pair 2 (pitch m1)
+    Ratio   12:1 (motor turns to ornament turns)
+    Wanted  12h per turn
+    Actual  12h per turn
+    Drift   none, the train is exact
+    Alone   5@m0.5 has nothing to mesh with
+
+    """
+
+  with_tool(() => {
+    expect run_command("--motor 1h --period 12h -t OPPOSITE 8@lego 32@lego 12@m1 36@m1 7@m1 5@m0.5")
+      == CommandResult { stdout: expected }
+  })
+}
+
+test "the last --turn counts, and of two equal idlers the earlier pair's is used" with scenarios {
+  expected = """
+    Pair 1  10-tooth gear on the motor drives 50-tooth gear on shaft 1 (pitch b)
+    Pair 2  12-tooth gear on shaft 1 drives 36-tooth gear on the ornament (pitch a)
+    Idler   7-tooth gear between the gears of pair 1 (pitch b)
+    Ratio   15:1 (motor turns to ornament turns)
+    Wanted  15h per turn
+    Actual  15h per turn
+    Drift   none, the train is exact
+
+    """
+
+  with_tool(() => {
+    expect run_command(
+      "--motor 1h --period 15h --turn same --turn opposite 10@b 50@b 12@a 36@a 7@a 7@b"
+    ) == CommandResult { stdout: expected }
+  })
+}
+
+test "two pairs already turn the same way" with scenarios {
+  expected = """
+    Pair 1  10-tooth gear on the motor drives 50-tooth gear on shaft 1 (pitch b)
+    Pair 2  12-tooth gear on shaft 1 drives 36-tooth gear on the ornament (pitch a)
+    Ratio   15:1 (motor turns to ornament turns)
+    Wanted  15h per turn
+    Actual  15h per turn
+    Drift   none, the train is exact
+
+    """
+
+  with_tool(() => {
+    expect run_command("--motor 1h --period 15h --turn same 10@b 50@b 12@a 36@a 7@a 7@b")
+      == CommandResult { stdout: expected }
+  })
+}
+
+test "the idler may come from a file, here one whose lines end with carriage returns"
+    with scenarios {
+  expected = """
+    Pair 1  22-tooth gear on the motor drives 86-tooth gear on shaft 1 (pitch m0.5)
+    Pair 2  23-tooth gear on shaft 1 drives 90-tooth gear on shaft 2 (pitch m0.5)
+    Pair 3  25-tooth gear on shaft 2 drives 99-tooth gear on the ornament (pitch m0.5)
+    Idler   14-tooth gear between the gears of pair 1 (pitch m0.5)
+    Ratio   6966:115 (motor turns to ornament turns)
+    Wanted  29d 12h 44m 2.89s per turn
+    Actual  30d 6h 53m 13.043s per turn
+    Drift   18h 9m 10.154s slow per turn (2.561%)
+
+    """
+
+  with_tool(() => {
+    write_file("box.txt", "# clock parts\r@m0.5 14 22 23 25 36 86 90 99\r")
+    expect run_command("--motor 12h --period moon --turn same --box box.txt")
+      == CommandResult { stdout: expected }
+  })
+}
+
+test "with no gear to spare the motor is reversed, and the other lines stay" with scenarios {
+  expected = """
+    Pair 1  30-tooth gear on the motor drives 20-tooth gear on the ornament (pitch a)
+    Idler   none, so reverse the motor
+    Ratio   2:3 (motor turns to ornament turns)
+    Wanted  1h per turn
+    Actual  40m per turn
+    Drift   20m fast per turn (33.333%)
+    Note    the motor alone, with no gears, does at least as well
+    Alone   8 has nothing to mesh with
+
+    """
+
+  with_tool(() => {
+    expect run_command("-m 1h -p 1h --turn=Same 20@a 30@a 8") == CommandResult { stdout: expected }
+  })
+}
+
+test "any other way is refused, if it's the one that counts" with scenarios {
+  message = "--turn has to be same or opposite"
+  with_tool(() => {
+    for turn in ["--turn clockwise", "-t sam", "-t 12", "--turn=", "-t same -t back"] {
+      expect_refusal("--motor 1h --period 4h {turn} 15 60 14 22", message)
+    }
+
+    expect run_command("-m 1h -p 4h -t back -t same 15 60")
+      == run_command("-m 1h -p 4h -t same 15 60")
   })
 }

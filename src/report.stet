@@ -3,12 +3,19 @@ must only panic explicitly
 
 import big { Integer }
 import ./fraction { Fraction, power_of_ten }
-import ./gear { Gear, Pair, teeth_in }
+import ./gear { Gear, Pair, Pitch, teeth_in }
 import ./train { Train, max_pairs }
+import ./turning { Idler, Reversal }
 
 // `motor` and `wanted` are the seconds that a turn of the motor takes and of the ornament should.
-pub fn describe(pairs: [Pair], alone: [Gear], motor: Fraction, wanted: Fraction) -> Text {
-  require pairs.size <= max_pairs
+pub fn describe(
+  pairs: [Pair],
+  reversal: Reversal,
+  alone: [Gear],
+  motor: Fraction,
+  wanted: Fraction,
+) -> Text {
+  require pairs.size <= max_pairs, reversal.fits(pairs)
 
   // The drift that's shown is that of the train that's shown.
   claim result.starts_with(pair_lines(pairs))
@@ -18,7 +25,7 @@ pub fn describe(pairs: [Pair], alone: [Gear], motor: Fraction, wanted: Fraction)
 
   Timing { ratio, actual, drift } = timing_of(teeth_in(pairs), motor, wanted)
 
-  var report = pair_lines(pairs)
+  var report = pair_lines(pairs) + idler_line(pairs, reversal)
   report.add("Ratio   {ratio.over}:{ratio.under} (motor turns to ornament turns)\n")
   report.add("Wanted  {time_text(wanted)} per turn\n")
   report.add("Actual  {time_text(actual)} per turn\n")
@@ -62,13 +69,30 @@ fn pair_lines(pairs: [Pair]) -> Text {
     Pair { driver, driven, pitch } = pair
     from = if index == 0 { "the motor" } else { "shaft {index}" }
     to = if index + 1 == pairs.size { "the ornament" } else { "shaft {index + 1}" }
-    mark = if pitch.is_empty() { "" } else { " (pitch {pitch})" }
+    mark = pitch_mark(pitch)
     lines.add(
       "Pair {index + 1}  {driver}-tooth gear on {from} drives {driven}-tooth gear on {to}{mark}\n"
     )
   }
 
   lines
+}
+
+fn idler_line(pairs: [Pair], reversal: Reversal) -> Text {
+  require reversal.fits(pairs)
+
+  match reversal {
+    :not_needed => ""
+    :by_motor => "Idler   none, so reverse the motor\n"
+    :by_idler(Idler { teeth, place }) => {
+      mark = pitch_mark(pairs[place].pitch)
+      "Idler   {teeth}-tooth gear between the gears of pair {place + 1}{mark}\n"
+    }
+  }
+}
+
+fn pitch_mark(pitch: Pitch) -> Text {
+  if pitch.is_empty() { "" } else { " (pitch {pitch})" }
 }
 
 fn drift_text(drift: Fraction, wanted: Fraction) -> Text {

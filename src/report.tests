@@ -3,21 +3,26 @@ import ./period
 import ./train { Pairs }
 
 test "a report names each shaft, and says which way the train drifts" {
-  expect describe(unmarked_pairs([8, 10, 12], [60, 64, 91]), [], Fraction(60), Fraction(21_600))
-    == """
-      Pair 1  8-tooth gear on the motor drives 60-tooth gear on shaft 1
-      Pair 2  10-tooth gear on shaft 1 drives 64-tooth gear on shaft 2
-      Pair 3  12-tooth gear on shaft 2 drives 91-tooth gear on the ornament
-      Ratio   364:1 (motor turns to ornament turns)
-      Wanted  6h per turn
-      Actual  6h 4m per turn
-      Drift   4m slow per turn (1.111%)
+  expect describe(
+    unmarked_pairs([8, 10, 12], [60, 64, 91]),
+    :not_needed,
+    [],
+    Fraction(60),
+    Fraction(21_600),
+  ) == """
+    Pair 1  8-tooth gear on the motor drives 60-tooth gear on shaft 1
+    Pair 2  10-tooth gear on shaft 1 drives 64-tooth gear on shaft 2
+    Pair 3  12-tooth gear on shaft 2 drives 91-tooth gear on the ornament
+    Ratio   364:1 (motor turns to ornament turns)
+    Wanted  6h per turn
+    Actual  6h 4m per turn
+    Drift   4m slow per turn (1.111%)
 
-      """
+    """
 }
 
 fn last_line(motor: Fraction, wanted: Fraction) -> Text {
-  describe(unmarked_pairs([10], [20]), [], motor, wanted).lines().last()
+  describe(unmarked_pairs([10], [20]), :not_needed, [], motor, wanted).lines().last()
     else panic("a report has lines")
 }
 
@@ -78,7 +83,7 @@ test "each figure in a report is that of the gears that it names" (
   parts = Int(fineness) + 3
   wanted = actual.times(Fraction(parts, parts + nudge))
   drift = wanted.times(Fraction(nudge.abs(), parts))
-  report = describe(unmarked_pairs(drivers, driven), [], motor, wanted)
+  report = describe(unmarked_pairs(drivers, driven), :not_needed, [], motor, wanted)
   for at in 0..pairs {
     line = text_between(report, "Pair {at + 1}  ", "\n")
     expect line.starts_with("{drivers[at]}-tooth") and line.contains("drives {driven[at]}-tooth")

@@ -12,6 +12,11 @@ pub data Idler { teeth: Teeth, place: Size }
 
 pub type Reversal = not_needed | by_idler(Idler) | by_motor
 
+// Whether its idler, if it has one, goes in one of these pairs.
+pub fn Reversal.fits(self, pairs: [Pair]) -> Bool {
+  if self is :by_idler(idler) { idler.place < pairs.size } else { true }
+}
+
 // Returns what has to be done for these pairs to turn the ornament this way, if one was asked for.
 pub fn reversal_for(gears: [Gear], pairs: [Pair], way: Way?) -> Reversal {
   require pairs.size <= max_pairs

@@ -41,3 +41,4 @@ expect_exit 0 "$PROGRAM" --help
 expect_text out usage
 expect_text out TEETH@PITCH
 expect_text out --box
+expect_text out '--turn WAY'
