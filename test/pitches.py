@@ -17,14 +17,14 @@ def word(teeth, pitch):
     return f"{teeth}@{pitch}" if pitch else str(teeth)
 
 
-def run(box, ratio):
+def run(box, ratio, *options):
     """Returns the report for a box that's shuffled, and split between a file and the arguments."""
     words = [word(*gear) for gear in rng.sample(box, len(box))]
     typed = rng.randint(0, min(len(words), 40))
     with open("box.txt", "w") as file:
         file.write("\n".join(words[typed:]))
     times = ["-m", f"{ratio.denominator}s", "-p", f"{ratio.numerator}s"]
-    command = [os.environ["PROGRAM"], *times, "-b", "box.txt", *words[:typed]]
+    command = [os.environ["PROGRAM"], *times, *options, "-b", "box.txt", *words[:typed]]
     return subprocess.run(command, capture_output=True, text=True, check=True, timeout=10).stdout
 
 
@@ -33,9 +33,12 @@ def pairs_in(report):
     return [(int(driver), int(driven), pitch) for driver, driven, pitch in found]
 
 
+def used_by(pairs):
+    return Counter((teeth, pitch) for *both, pitch in pairs for teeth in both)
+
+
 def owns(box, pairs):
-    used = Counter((teeth, pitch) for *both, pitch in pairs for teeth in both)
-    return not used - Counter(box)
+    return not used_by(pairs) - Counter(box)
 
 
 def error(pairs, ratio):
@@ -73,6 +76,30 @@ def smallest_error(box, ratio):
     return min(errors)
 
 
+def idler_line(box, pairs):
+    spare = Counter(box) - used_by(pairs)
+    fits = [
+        (teeth, number, pitch)
+        for teeth, pitch in spare
+        for number, pair in enumerate(pairs, 1)
+        if pitch == pair[2]
+    ]
+    if not fits:
+        return "Idler   none, so reverse the motor\n"
+    teeth, number, pitch = min(fits)
+    mark = f" (pitch {pitch})" if pitch else ""
+    return f"Idler   {teeth}-tooth gear between the gears of pair {number}{mark}\n"
+
+
+def check_turning(box, ratio, report):
+    """One way leaves this report as it is, and the other only adds the Idler line."""
+    pairs = pairs_in(report)
+    as_built, other = ("same", "opposite") if len(pairs) == 2 else ("opposite", "same")
+    with_idler = report.replace("Ratio", idler_line(box, pairs) + "Ratio")
+    assert run(box, ratio, "--turn", as_built) == report, f"{box} {ratio}"
+    assert run(box, ratio, "--turn", other) == with_idler, f"{box} {ratio}"
+
+
 for _ in range(200):
     low, high = rng.choice([(2, 5), (1, 12), (8, 127), (1, 1625)])
     pitches = rng.sample(["", "-", "48dp", "m0.5", "m0.50"], rng.randint(3, 5))
@@ -84,6 +111,7 @@ for _ in range(200):
     counts = Counter(pitch for _, pitch in box)
     alone = [word(*gear) for gear in sorted(box, key=lambda gear: gear[1]) if counts[gear[1]] == 1]
     assert re.findall(r"Alone +(\S+)", report) == alone, f"{box}\n{report}"
+    check_turning(box, ratio, report)
 
 RATIOS = [Fraction(text) for text in ["708.734136", "1.00000001", "2.0000000001", "1/50000"]]
 
@@ -110,3 +138,7 @@ every_size = [(teeth, pitch) for teeth in range(1, 1626) for pitch in "abc"]
 assert "Ratio   3738205427:1189907744 " in run(every_size, Fraction("3.14159265358979"))
 report = run([(8, f"p{at}") for at in range(100_000)] + [(10, ""), (20, "")], Fraction(2))
 assert pairs_in(report) == [(10, 20, "")] and report.count("Alone") == 100_000
+
+# An idler is found in time among a great many copies.
+copies = every_size * 40
+check_turning(copies, Fraction(5_000_000), run(copies, Fraction(5_000_000)))
