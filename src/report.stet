@@ -23,10 +23,23 @@ pub fn describe(
     "Drift   {drift_text(timing_of(teeth_in(pairs), motor, wanted).drift, wanted)}\n"
   )
 
+  // The reversal has one place, straight after the Pair lines, and nothing else depends on it.
+  claim result
+    == pair_lines(pairs) + idler_line(pairs, reversal) + later_lines(pairs, alone, motor, wanted)
+
+  pair_lines(pairs) + idler_line(pairs, reversal) + later_lines(pairs, alone, motor, wanted)
+}
+
+// The report from its Ratio line on.
+fn later_lines(pairs: [Pair], alone: [Gear], motor: Fraction, wanted: Fraction) -> Text {
+  require pairs.size <= max_pairs
+  claim result.contains(
+    "Drift   {drift_text(timing_of(teeth_in(pairs), motor, wanted).drift, wanted)}\n"
+  )
+
   Timing { ratio, actual, drift } = timing_of(teeth_in(pairs), motor, wanted)
 
-  var report = pair_lines(pairs) + idler_line(pairs, reversal)
-  report.add("Ratio   {ratio.over}:{ratio.under} (motor turns to ornament turns)\n")
+  var report = "Ratio   {ratio.over}:{ratio.under} (motor turns to ornament turns)\n"
   report.add("Wanted  {time_text(wanted)} per turn\n")
   report.add("Actual  {time_text(actual)} per turn\n")
   report.add("Drift   {drift_text(drift, wanted)}\n")
@@ -80,6 +93,7 @@ fn pair_lines(pairs: [Pair]) -> Text {
 
 fn idler_line(pairs: [Pair], reversal: Reversal) -> Text {
   require reversal.fits(pairs)
+  claim result.is_empty() == (reversal is :not_needed)
 
   match reversal {
     :not_needed => ""
