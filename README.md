@@ -14,7 +14,7 @@ pregnancy, school term or any other period. It prints the closest train and its 
     Drift   1m 46.201s slow per turn (0.00416%)
 
 - **Gears** are written `TEETH` or `TEETH@PITCH`, as in `24`, `24@m0.5` or `8@lego`, once for each
-  copy. Copies are counted by teeth and pitch together. The direction of turning is ignored.
+  copy. Copies are counted by teeth and pitch together.
 - **A pitch** is a name of 1 to 20 ASCII letters, digits, dots or hyphens, in either case. It isn't
   read as a number, so `m0.5` and `m0.50` differ. Two gears mesh just when they have the same pitch,
   and unmarked gears only mesh with each other. Different pairs may have different pitches. A gear
@@ -30,6 +30,17 @@ pregnancy, school term or any other period. It prints the closest train and its 
   of those or of `s`, `m`, `h`, `d` and `w`, as in `266d`, `29d12h44m2.9s`, `1/3h` or `"2 moons"`.
 - **`--motor`** is a speed in `rps`, `rpm`, `rph` or `rpd`, such as `2.5rpm`, or the time of one
   turn, such as `12h`.
+- **`--turn WAY`,** or `-t WAY`, is how the ornament should turn compared with the motor: `same` or
+  `opposite`, in either case. Each pair reverses the turning, so two pairs give `same`, and one or
+  three give `opposite`. If that's the wrong way, one line is added after the Pair lines:
+
+      Idler   12-tooth gear between the gears of pair 2
+
+  An idler reverses the turning and leaves the timing alone. It's the smallest gear that the train
+  leaves over and that meshes with one of its pairs, and goes in the lowest-numbered pair that has
+  such a gear. The line ends with that pair's pitch, if it's marked. If no gear will do, the line is
+  `Idler   none, so reverse the motor`. Nothing else in the report changes, so a note that the motor
+  alone does as well is only about timing: with no gears, the ornament turns as the motor does.
 - **Drift** is the actual time of a turn less the wanted time, so "slow" means that a turn takes
   too long. Printed figures are rounded to three decimals, or to three significant digits if that
   shows more. Nothing that picks the winner is.
@@ -92,7 +103,14 @@ hands over to the sweep. The claims are on `best_train` and `order_is_ignored` i
 - It's of the train that the search returned, for the exact ratio of the two times that were read.
 - The gears that it's given to call alone are just those that are the only one of their pitch, in
   order of pitch.
-- If the run exits with 0, it has been printed whole and unchanged.
+- It's given an idler, or a reversed motor, just when the train would otherwise turn the wrong way,
+  and the train then turns the ornament as asked. The claims are on `reversal_for` in
+  src/turning.stet.
+- The box holds that idler, in its pair's pitch, besides the train's own gears. It's the smallest
+  that would do, in the lowest-numbered pair. The motor is only reversed if no gear would do.
+- The way that's asked for changes nothing but the Idler line, which comes straight after the Pair
+  lines, and is there just when the turning has to be reversed.
+ it has been printed whole and unchanged.
 - The drift is worked out exactly, from that train's gears.
 - The Drift line says "exact" just when that drift is zero, and otherwise has "slow" or "fast" the
   right way round.
@@ -102,12 +120,13 @@ Checked on every call: that the divisor which reduces a fraction really divides 
 The proofs of the ratio and the drift rest on that, since the library's gcd isn't proved.
 
 **Only tested:**
-- Reading the gears, their pitches, the box file, the period and the motor's speed, passing them on,
-  and refusing bad or oversized ones. That this and the report never crash is only tested too.
+- Reading the gears, their pitches, the box file, the period, the motor's speed and the way to turn,
+  passing them on, and refusing bad or oversized ones. That this, picking the idler and the report
+  never crash is only tested too.
 - That fractions are in lowest terms, so that a ratio which fits isn't refused.
-- Writing the report out: the Pair, Ratio, Wanted, Actual and Alone lines, turning a rounded figure
-  into digits and units, the percentage and the note. Generated reports are read back and compared
-  with exact figures.
+- Writing the report out: the Pair, Idler, Ratio, Wanted, Actual and Alone lines, turning a rounded
+  figure into digits and units, the percentage and the note. Generated reports are read back and
+  compared with exact figures.
 - The speed, and that the built program's vector code gives the right trains. It's compared with a
   plain exhaustive search in exact fractions, on generated boxes with and without pitches, and on a
   few of forty gears.
