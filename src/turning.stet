@@ -63,12 +63,12 @@ pub fn reversal_for(gears: [Gear], pairs: [Pair], way: Way?) -> Reversal {
 
   asked = way else return :not_needed
   as_built: Way = if pairs.size % 2 == 0 { :same } else { :opposite }
+
+  // An idler in any pair reverses the ornament, and so does reversing the motor.
   prove every reversal: Reversal {
     if reversal.fits(pairs) {
       (way_after(pairs, reversal) == as_built) == (reversal is :not_needed)
     }
-  } by {
-    unfold way_after(pairs, reversal) 4
   }
 
   if asked == as_built { return :not_needed }
