@@ -95,38 +95,40 @@ hands over to the sweep. The claims are on `best_train` and `order_is_ignored` i
 - Of the ways to arrange the winning tooth counts, it's the first in the order described above.
 - The same box gives the same pairs, in whatever order it's listed.
 - The search always ends, and never overflows or panics.
-- No list of sides that the stock makes for the sweep has more than 2^24 in it. No limit is proved
-  for the sieve's lists, which can be longer. The memory in bytes is only measured by hand, and a
-  machine that can't spare 400 MB could still run out.
+- Each of the sweep's lists holds at most 2^24 choices of gears. That isn't a limit on memory: the
+  sieve's lists can be longer, and a machine that can't spare the 400 MB that was measured could
+  still run out.
+
+**Proved of `--turn`.** The claims are on `reversal_for` in src/turning.stet and `describe` in
+src/report.stet.
+- An idler, or reversing the motor, is called for just when the train would turn the wrong way. With
+  that done, the train turns the ornament as asked.
+- The idler has its pair's pitch, and the box holds it besides the train's own gears. It's the
+  smallest that would do, in the lowest-numbered pair. The motor is only reversed if no gear would do.
+- For the same gears and times, `--turn` changes nothing but the Idler line. That comes straight
+  after the Pair lines, and only when it's needed.
 
 **Proved of the report,** whenever one is made:
-- It's of the train that the search returned, for the exact ratio of the two times that were read.
-- The gears that it's given to call alone are just those that are the only one of their pitch, in
-  order of pitch.
-- It's given an idler, or a reversed motor, just when the train would otherwise turn the wrong way,
-  and the train then turns the ornament as asked. The claims are on `reversal_for` in
-  src/turning.stet.
-- The box holds that idler, in its pair's pitch, besides the train's own gears. It's the smallest
-  that would do, in the lowest-numbered pair. The motor is only reversed if no gear would do.
-- The way that's asked for changes nothing but the Idler line, which comes straight after the Pair
-  lines, and is there just when the turning has to be reversed.
- it has been printed whole and unchanged.
+- It's about the best train for the gears and the two times that were read.
 - The drift is worked out exactly, from that train's gears.
 - The Drift line says "exact" just when that drift is zero, and otherwise has "slow" or "fast" the
   right way round.
-- A figure is rounded to the nearest, with at least three decimals and three significant digits.
+- A gear counts as alone just when it's the only one of its pitch. Such gears are in order of pitch.
+- Rounding goes to the nearest, and keeps at least three decimals and three significant digits.
+- If the run exits with 0, the whole report has been printed, and nothing else.
 
 Checked on every call: that the divisor which reduces a fraction really divides both of its parts.
 The proofs of the ratio and the drift rest on that, since the library's gcd isn't proved.
 
 **Only tested:**
 - Reading the gears, their pitches, the box file, the period, the motor's speed and the way to turn,
-  passing them on, and refusing bad or oversized ones. That this, picking the idler and the report
-  never crash is only tested too.
+  passing them on, and refusing just the bad or oversized ones. That includes reading the same gears
+  and times with `--turn` as without it.
+- That reading the input, picking the idler and writing the report never crash.
 - That fractions are in lowest terms, so that a ratio which fits isn't refused.
-- Writing the report out: the Pair, Idler, Ratio, Wanted, Actual and Alone lines, turning a rounded
-  figure into digits and units, the percentage and the note. Generated reports are read back and
-  compared with exact figures.
+- That the report's text shows what was worked out: the gears, pitches and advice in the Pair, Idler
+  and Alone lines, every printed figure, including the drift, and the note on the motor alone.
+  Generated reports are read back and compared with exact figures.
 - The speed, and that the built program's vector code gives the right trains. It's compared with a
   plain exhaustive search in exact fractions, on generated boxes with and without pitches, and on a
   few of forty gears.
