@@ -40,3 +40,59 @@ Each sentence was checked against its claims. These were corrected, and the list
 - The rounding is proved, but that the printed figures come from it is only tested.
 - `--turn` is proved to change only the Idler line once the input is read. A command line with it can
   go through a different reader, and that the two readers agree is only tested.
+
+## 2027-01-07, at eeaba0c
+**One bug was found, and it's about speed.** No answer was wrong.
+
+### Bug: a workshop's stock of round tooth counts, in several pitches, can take minutes
+**Input.** This is 740 gears, in 37 common sizes and 20 pitches. The motor turns once in 12 hours,
+and its speed is typed as a decimal.
+
+    sizes='10 12 14 15 16 18 20 21 24 25 28 30 32 35 36 40 42 45 48 50 54 56 60 63 64 70 72 75 80 84
+      90 96 100 105 108 112 120'
+    for p in $(seq 20); do echo @p$p $sizes; done > stock.txt
+    tmp/main -m 0.08333rph -p 1d -b stock.txt
+
+A plain moon does it too. This is 776 gears, in 97 sizes and 8 pitches.
+
+    python3 -c 'for p in range(8): print(f"@p{p}", *(t for t in range(8, 501) if 210**9 % t == 0))' > round.txt
+    tmp/main -m 1w -p moon -b round.txt
+
+**The right answer** is the same report, in seconds. The owner's tuning ticket was for a workshop's
+stock of about 800 gears. README.md gives 0.4 to 2 s for 400 sizes and 40 s for 1227, counting each
+pitch's separately, which would make these 13 s at most. A plain exact search in C++, with no
+screen, found the same trains in 16 s and 22 s.
+
+**What the program did.** It printed the right train, after this long with no sign of progress:
+
+| Box | Motor | Period | Time |
+|-|-|-|-|
+| round.txt | `1w` | `moon` | 4 min 36 s |
+| stock.txt | `0.08333rph` | `1d` | 2 min 10 s |
+| round.txt | `12h` | `moon` | 1 min 31 s |
+| The first 12 lines of stock.txt, or 444 sizes | `0.08333rph` | `1d` | 23 s |
+
+The first two take under 5 ms if every gear has one more tooth. So does the second with `-m 1/12rph`,
+or with all its gears in one pitch. A small box isn't at risk: of the generated ones below, forty
+gears always took under 10 ms, and 200 under 2 s.
+
+### What was tried
+The last review compared answers on boxes of up to nine gears, so this one took larger boxes, and
+other ways of giving the input.
+- 35,605 generated boxes of up to 130 gears in up to 20 pitches, with and without `--turn`. Their
+  pairs, pitches and Idler lines all matched a separate exact search. The sizes were round, repeated,
+  bunched or far apart. The ratios were exact, just off a simple one, halfway between two trains, at
+  the edge of the box's reach or far beyond it.
+- 1,607 more under Valgrind, whose processor has AVX2 but not AVX-512. All matched.
+- The time taken on 26,926 generated boxes of up to 800 gears, and then on stocks of round sizes with
+  likely motors and periods. That found the bug.
+- Options that are joined to their values, repeated after a bad value, or after `--`, and arguments
+  that are empty or aren't UTF-8. About thirty more ways to write a time, some of which round up to
+  the next unit. Each was read rightly or refused.
+- Box files with odd or very long names, a named pipe whose writer starts late or pauses within a
+  number, and a report that's appended to its own box file. Two files joined with a byte-order mark
+  between them, control characters, ten million gears and a 100 MB comment. Each was read rightly, or
+  refused with the file's name and the right line.
+
+The last review's three questions for the owner are still open. README.md's list of what's proved
+wasn't checked again, as the issue asked.
