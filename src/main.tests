@@ -261,12 +261,21 @@ test "a file's gears are added to those on the command line" with scenarios {
   })
 }
 
-test "only the last box file is read" with scenarios {
+test "a second box file adds to the first" with scenarios {
+  expected = """
+    Pair 1  15-tooth gear on the motor drives 60-tooth gear on the ornament
+    Ratio   4:1 (motor turns to ornament turns)
+    Wanted  4h per turn
+    Actual  4h per turn
+    Drift   none, the train is exact
+
+    """
+
   with_tool(() => {
-    write_file("a.txt", "10 20")
-    write_file("b.txt", "30")
-    expect run_command("-m 1h -p 2h --box missing.txt -b a.txt -b b.txt 10")
-      == run_command("-m 1h -p 2h 10 30")
+    write_file("one", "15 60\n")
+    write_file("two", "10 30\n")
+    expect run_command("--motor 1h --period 4h --box one --box two")
+      == CommandResult { stdout: expected }
   })
 }
 
