@@ -1,6 +1,7 @@
 // These tests run the real main on a simulated machine.
+import sim
 import server/scenarios { CommandResult, run_command, write_file }
-import ./helpers { BoxSize, Sizes, any_box, unmarked }
+import ./helpers { BoxSize, PitchCount, Sizes, any_box, in_pitches, unmarked }
 
 fn with_tool(scene: fn()) { scenarios.run(main, autostart: false, scene) }
 
@@ -276,6 +277,50 @@ test "a second box file adds to the first" with scenarios {
     write_file("two", "10 30\n")
     expect run_command("--motor 1h --period 4h --box one --box two")
       == CommandResult { stdout: expected }
+  })
+}
+
+type FileCount = Int where 1 <= it <= 4
+
+fn word_for(gear: Gear) -> Text {
+  if gear.pitch.is_empty() { "{gear.teeth}" } else { "{gear.teeth}@{gear.pitch}" }
+}
+
+// Writes these gears in any of the ways that a file may start and end. If it ran on into the next
+// file, its last number, its comment or its pitch would spoil that one.
+fn write_box(name: Str, gears: [Gear]) {
+  start = sim.one_of(["", "\u{feff}"])
+  end = sim.one_of(["", "\n", "\r", "\r\n", " # the end", "\n@spare"])
+  write_file(name, "{start}{gears.map(gear => word_for(gear)).join(" ")}{end}")
+}
+
+test "every gear is searched, however they're divided among files and the command line" (
+  size: BoxSize,
+  kinds: (Sizes, Sizes),
+  pitches: PitchCount,
+  files: FileCount,
+  minutes: Minutes,
+) with scenarios {
+  // There are more gears than pitches, so two of them mesh.
+  gears = in_pitches(any_box(size + pitches + 1, kinds), pitches)
+  way = sim.one_of(Way.all)
+  expected = report_best(gears, Fraction(420), Fraction(60 * minutes), way)
+
+  var arguments: List<Text> = ["-m 7m", "-p {minutes}m", "-t {way.name}"]
+  var drawers = List.filled(files, List<Gear>())
+  for gear in gears {
+    at = Sim.below(files + 1)
+    if at < files { drawers[at].push(gear) } else { arguments.push(word_for(gear)) }
+  }
+
+  for at in 0..files {
+    option = sim.one_of(["-b ", "--box ", "--box="])
+    arguments.insert(Sim.below(arguments.size + 1), "{option}drawer{at}")
+  }
+
+  with_tool(() => {
+    for at, drawer in drawers { write_box("drawer{at}", drawer) }
+    expect run_command(arguments.join(" ")) == CommandResult { stdout: expected }
   })
 }
 
