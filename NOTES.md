@@ -7,13 +7,15 @@
   as being about timing only.
 
 ## Rules that must always hold
-1. No train that meshes and that my box could build keeps better time than the one I'm shown.
+1. No train that meshes and that my box could build, from all of its files, keeps better time than
+   the one I'm shown.
 2. Every pair I'm shown meshes, and I own each gear shown, in that pitch and that many times.
 3. The quick screen never throws away a train that could win or tie.
 4. Numbers too large for the arithmetic are refused with a clear message, and never give a wrong
    answer or a crash.
 5. The drift I'm shown is the drift of the train I'm shown, and it's only called exact if it is.
-6. The same box gives the same report, in whatever order I list it.
+6. The same gears give the same report, in whatever order I list them, and however I divide them
+   among files and the command line.
 7. A box of forty gears takes seconds at most, however they're divided among pitches.
 8. With `--turn`, if I do as the report says, the ornament turns the way I asked.
 9. `--turn` changes nothing in the report but the Idler line.
@@ -28,9 +30,10 @@
 - A carriage return by itself ends a line of a box file. On the command line it's refused, as part
   of a bad gear.
 - A box file may be a pipe, such as /dev/stdin. Its comments may hold bytes that aren't UTF-8.
-- Only the first bad word is reported, and the command line's gears are read before the file's.
+- A bad gear on the command line is reported ahead of a `--box` name that's given twice.
 - Units can be in either case, and spelled out, as in `12 Hours`. `m` means minutes, and a number
   with no unit is refused.
-- If an option is given twice, the last one counts, and the earlier value isn't checked.
+- If an option other than `--box` is given twice, the last one counts, and the earlier value isn't
+  checked.
 - If the report can't be written, the exit code is 3, except that a closed pipe ends the run quietly
   with 141. Running out of memory exits with 102.

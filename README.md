@@ -26,6 +26,11 @@ pregnancy, school term or any other period. It prints the closest train and its 
       @m0.5 8 10 10 60 24@lego   # from a printer
       8@lego 15 127
 
+  Give `--box` once for each file, in any order. Each is read by itself, and copies add up across
+  the files and the command line. Only the first problem is reported, taking the command line's
+  gears first and then the files in order. A name that's given twice is refused before any file is
+  read. Two spellings of one file, such as `one` and `./one`, count as two files, so its gears
+  would be counted twice.
 - **`--period`** is `moon` (29.530589 days), `pregnancy` (40 weeks), `term` (13 weeks), or amounts
   of those or of `s`, `m`, `h`, `d` and `w`, as in `266d`, `29d12h44m2.9s`, `1/3h` or `"2 moons"`.
 - **`--motor`** is a speed in `rps`, `rpm`, `rph` or `rpd`, such as `2.5rpm`, or the time of one
@@ -121,9 +126,9 @@ Checked on every call: that the divisor which reduces a fraction really divides 
 The proofs of the ratio and the drift rest on that, since the library's gcd isn't proved.
 
 **Only tested:**
-- Reading the gears, their pitches, the box file, the period, the motor's speed and the way to turn,
-  passing them on, and refusing just the bad or oversized ones. That includes reading the same gears
-  and times with `--turn` as without it.
+- Reading the gears, their pitches, the box files, the period, the motor's speed and the way to
+  turn, passing them on, and refusing just the bad or oversized ones. That includes adding up the
+  gears of all the files, and reading the same gears and times with `--turn` as without it.
 - That reading the input, picking the idler and writing the report never crash.
 - That fractions are in lowest terms, so that a ratio which fits isn't refused.
 - That the report's text shows what was worked out: the gears, pitches and advice in the Pair, Idler

@@ -1,4 +1,4 @@
-// gears --motor SPEED --period TIME [--box FILE] [--turn WAY] GEAR...
+// gears --motor SPEED --period TIME [--box FILE]... [--turn WAY] GEAR...
 //
 // Prints the train of up to three gear pairs that comes closest to one turn in that period.
 must only panic explicitly
@@ -22,20 +22,21 @@ import ./words
 // and unmarked gears only with each other.
 // In a FILE, spaces, tabs or line ends separate the gears, and # starts a comment. A line that
 // starts with @PITCH gives that pitch to its unmarked gears.
+// Every --box adds its FILE's gears to the rest, so the same name can't be given twice.
 // A WAY is same or opposite. If the train would turn the ornament the other way, an Idler line says
 // which spare gear to set between the two of a pair, or else to reverse the motor.
 data Options {
-  motor: Text,        // its speed in rps, rpm, rph or rpd, or the TIME of one turn
-  period: Text,       // how long one turn of the ornament should take
-  box: cli.File?,     // a file of more gears
-  turn: Text?,        // how the ornament should turn, compared with the motor
-  gears: List<Text>,  // TEETH or TEETH@PITCH, such as 24 or 24@m0.5, repeated for each copy
+  motor: Text,            // its speed in rps, rpm, rph or rpd, or the TIME of one turn
+  period: Text,           // how long one turn of the ornament should take
+  boxes: List<cli.File>,  // a file of more gears
+  turn: Text?,            // how the ornament should turn, compared with the motor
+  gears: List<Text>,      // TEETH or TEETH@PITCH, such as 24 or 24@m0.5, repeated for each copy
 }
 
 Options is cli.Cli {
   motor as "-m --motor SPEED",
   period as "-p --period TIME",
-  box as "-b --box FILE",
+  boxes as "-b --box FILE",
   turn as "-t --turn WAY",
   gears as "GEAR"
 }
@@ -137,13 +138,28 @@ fn read_way(word: Str) -> Way {
 }
 
 fn read_box(options: Options) -> List<Gear> {
-  typed = options.gears.map(word => words.read_gear(word)) catch bad { refuse(bad.message) }
-  file = options.box else return typed
+  var gears = options.gears.map(word => words.read_gear(word)) catch bad { refuse(bad.message) }
+  refuse_repeats(options.boxes)
+  for file in options.boxes { gears.append(read_box_file(file)) }
+  gears
+}
 
+// Only the spellings are compared, so two names for one file count as two files.
+fn refuse_repeats(files: [cli.File]) {
+  var names = Set<Text>()
+  for file in files {
+    if names.has(file.text()) {
+      refuse("--box {file.text()} is given twice, which would count its gears twice")
+    }
+
+    names.add(file.text())
+  }
+}
+
+fn read_box_file(file: cli.File) -> List<Gear> {
   // A reader is used so that the file can be a pipe.
   contents = io.reader(file.path()).read_all() catch e { refuse("can't read {e.unquoted()}") }
-  listed = words.read_lines(contents) catch bad { refuse("{file.text()}, {bad.message}") }
-  typed + listed
+  words.read_lines(contents) catch bad { refuse("{file.text()}, {bad.message}") }
 }
 
 fn main() -> u8 {

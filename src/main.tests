@@ -337,6 +337,59 @@ test "a file's refusal names it" with scenarios {
   })
 }
 
+test "copies add up across files, each of which has its own start and end" with scenarios {
+  expected = """
+    Pair 1  10-tooth gear on the motor drives 30-tooth gear on shaft 1 (pitch m1)
+    Pair 2  10-tooth gear on shaft 1 drives 30-tooth gear on the ornament (pitch m1)
+    Ratio   9:1 (motor turns to ornament turns)
+    Wanted  9h per turn
+    Actual  9h per turn
+    Drift   none, the train is exact
+
+    """
+
+  with_tool(() => {
+    write_file("one", "\u{feff}@m1 10 30 # no line end")
+    write_file("two", "\u{feff}10@m1 12\r\n30@M1\r\n")
+    expect run_command("--motor 1h --period 9h --box one --box two 7")
+      == CommandResult { stdout: expected }
+  })
+}
+
+test "the first problem is reported, taking the typed gears and then the files in order"
+    with scenarios {
+  fault = "isn't a tooth count, which is a whole number from 1 to 1625"
+  with_tool(() => {
+    write_file("one", "15 60\n20 40\n22\n")
+    write_file("two", "10 30\n12 x\n")
+    write_file("three", "14 28\n")
+    write_file("four", "y\n")
+    expect_refusal("-m 1h -p 4h --box one --box two --box three", "two, line 2: \"x\" {fault}")
+    expect_refusal("-m 1h -p 4h -b two -b four -b gone", "two, line 2: \"x\" {fault}")
+    expect_refusal("-m 1h -p 4h -b four -b two", "four, line 1: \"y\" {fault}")
+    expect_refusal("-m 1h -p 4h -b gone -b two -b one", "can't read gone: no such file or folder")
+    expect_refusal("-m 1h -p 4h -b gone -b two -b two z", "\"z\" {fault}")
+  })
+}
+
+test "a name that's given twice is refused before any file is read" with scenarios {
+  message = "--box drawer.txt is given twice, which would count its gears twice"
+  with_tool(() => {
+    write_file("drawer.txt", "15 60\n")
+    write_file("two", "10 30\n")
+    expect_refusal("--motor 1h --period 16h --box drawer.txt --box two --box drawer.txt", message)
+    expect_refusal("-m 1h -p 16h -b gone -b drawer.txt --box=drawer.txt", message)
+  })
+}
+
+test "two spellings of one file count as two files" with scenarios {
+  with_tool(() => {
+    write_file("drawer.txt", "15 60\n")
+    expect run_command("-m 1h -p 16h -b drawer.txt -b ./drawer.txt")
+      == run_command("-m 1h -p 16h 15 15 60 60")
+  })
+}
+
 test "one pair needs an idler to turn the same way as the motor" with scenarios {
   expected = """
     Pair 1  15-tooth gear on the motor drives 60-tooth gear on the ornament

@@ -31,6 +31,12 @@ mkdir drawer
 expect_exit 2 "$PROGRAM" --motor 1h --period 2h --box drawer 10 20
 expect_text err "can't read drawer"
 
+# The program's limits let it read every box file, and not just the last.
+echo 15 > one
+echo 60 > drawer/two
+expect_exit 0 sh -c 'echo 7 | "$PROGRAM" --motor 1h --period 4h -b one -b /dev/stdin -b drawer/two'
+expect_text out 'the train is exact'
+
 # A report that can't be written has its own exit code.
 if [ -w /dev/full ]; then
   expect_exit 3 sh -c '"$PROGRAM" --motor 1h --period 2h 10 20 > /dev/full'
@@ -41,4 +47,5 @@ expect_exit 0 "$PROGRAM" --help
 expect_text out usage
 expect_text out TEETH@PITCH
 expect_text out --box
+expect_text out 'Every --box adds'
 expect_text out '--turn WAY'
