@@ -518,6 +518,41 @@ test "with no gear to spare the motor is reversed, and the other lines stay" wit
   })
 }
 
+test "the motor alone has to be reversed to turn the opposite way" with scenarios {
+  expected = """
+    Pair 1  20-tooth gear on the motor drives 20-tooth gear on the ornament
+    Ratio   1:1 (motor turns to ornament turns)
+    Wanted  1d per turn
+    Actual  1d per turn
+    Drift   none, the train is exact
+    Note    the motor alone, reversed and with no gears, does at least as well
+
+    """
+
+  with_tool(() => {
+    expect run_command("--motor 1d --period 1d --turn opposite 20 20 30")
+      == CommandResult { stdout: expected }
+  })
+}
+
+test "the motor alone already turns the same way" with scenarios {
+  expected = """
+    Pair 1  20-tooth gear on the motor drives 20-tooth gear on the ornament
+    Idler   30-tooth gear between the gears of pair 1
+    Ratio   1:1 (motor turns to ornament turns)
+    Wanted  1d per turn
+    Actual  1d per turn
+    Drift   none, the train is exact
+    Note    the motor alone, with no gears, does at least as well
+
+    """
+
+  with_tool(() => {
+    expect run_command("--motor 1d --period 1d --turn same 20 20 30")
+      == CommandResult { stdout: expected }
+  })
+}
+
 test "any other way is refused, if it's the one that counts" with scenarios {
   message = "--turn has to be same or opposite"
   with_tool(() => {
