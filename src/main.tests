@@ -553,6 +553,44 @@ test "the motor alone already turns the same way" with scenarios {
   })
 }
 
+// Returns the way that the ornament turns for each thing that this report says I could build.
+fn ways_advised(text: Str) -> List<Way> {
+  var ways = List<Way>(), reversals = 0
+  for line in text.lines() {
+    match line.cut(' ').0 {
+      "Pair" | "Idler" => reversals += 1  // An Idler line adds a gear, or reverses the motor.
+      "Ratio" => ways.push(if reversals % 2 == 0 { :same } else { :opposite })
+      "Note" => ways.push(if line.contains("reversed") { :opposite } else { :same })
+      "Wanted" | "Actual" | "Drift" | "Alone" => {}
+      else => panic("a new kind of line, whose advice has to be followed here too")
+    }
+  }
+
+  ways
+}
+
+test "whichever advice I follow, the ornament turns as asked, and --turn changes nothing else" (
+  size: BoxSize,
+  kinds: (Sizes, Sizes),
+  pitches: PitchCount,
+  minutes: Minutes,
+) with scenarios {
+  gears = in_pitches(any_box(size + pitches + 1, kinds), pitches)
+
+  // The note only comes up if the period is near the motor's.
+  period = sim.one_of(["7m", "7m{minutes}s", "{minutes}m"])
+  arguments = "-m 7m -p {period} {gears.map(gear => word_for(gear)).join(" ")}"
+  with_tool(() => {
+    plain = run_command(arguments).stdout
+    for way in Way.all {
+      text = run_command("{arguments} --turn {way.name}").stdout
+      expect ways_advised(text) == List.filled(1 + plain.count("Note"), way)
+      expect text.replace("reversed and ", "").lines().filter(line => not line.starts_with("Idler"))
+        == plain.lines()
+    }
+  })
+}
+
 test "any other way is refused, if it's the one that counts" with scenarios {
   message = "--turn has to be same or opposite"
   with_tool(() => {
