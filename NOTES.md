@@ -1,10 +1,7 @@
 # Notes
 
 ## Open questions
-- **Should the note on the motor alone be left out with `--turn opposite`?** With no gears, the
-  ornament turns the same way as the motor, so taking that hint means reversing the motor, which the
-  note doesn't say. It stays as it is, since `--turn` may change nothing but the Idler line. Read it
-  as being about timing only.
+None.
 
 ## Rules that must always hold
 1. No train that meshes and that my box could build, from all of its files, keeps better time than
@@ -17,8 +14,9 @@
 6. The same gears give the same report, in whatever order I list them, and however I divide them
    among files and the command line.
 7. A box of forty gears takes seconds at most, however they're divided among pitches.
-8. With `--turn`, if I do as the report says, the ornament turns the way I asked.
-9. `--turn` changes nothing in the report but the Idler line.
+8. With `--turn`, whichever of the report's advice I follow, the ornament turns the way I asked.
+9. `--turn` changes nothing in the report but the Idler line, and the words "reversed and" in the
+   note on the motor alone. It never breaks a tie, even where another train would have had an idler.
 
 ## Other rules
 - A train has at least one pair. The report adds a note if the motor by itself would do as well.
@@ -26,7 +24,8 @@
   refused for its size. A period that's out of the box's reach gets the closest train, with its
   large drift.
 - The idler is the smallest gear that meshes among those that the train leaves over, by rule 2.
-- `--turn` compares the ornament with the motor as it runs now, before any reversing.
+- `--turn` compares the ornament with the motor as it runs now, before any reversing. The train and
+  the motor alone are separate choices, so the Idler line doesn't apply to the motor alone.
 - A carriage return by itself ends a line of a box file. On the command line it's refused, as part
   of a bad gear.
 - A box file may be a pipe, such as /dev/stdin. Its comments may hold bytes that aren't UTF-8.

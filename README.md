@@ -44,8 +44,12 @@ pregnancy, school term or any other period. It prints the closest train and its 
   An idler reverses the turning and leaves the timing alone. It's the smallest gear that the train
   leaves over and that meshes with one of its pairs, and goes in the lowest-numbered pair that has
   such a gear. The line ends with that pair's pitch, if it's marked. If no gear will do, the line is
-  `Idler   none, so reverse the motor`. Nothing else in the report changes, so a note that the motor
-  alone does as well is only about timing: with no gears, the ornament turns as the motor does.
+  `Idler   none, so reverse the motor`. `--turn` never affects which train wins, even in a tie. With
+  `opposite`, the note that appears if the gears are no help gains two words, and nothing else
+  changes:
+
+      Note    the motor alone, reversed and with no gears, does at least as well
+
 - **Drift** is the actual time of a turn less the wanted time, so "slow" means that a turn takes
   too long. Printed figures are rounded to three decimals, or to three significant digits if that
   shows more. Nothing that picks the winner is.
@@ -104,14 +108,15 @@ hands over to the sweep. The claims are on `best_train` and `order_is_ignored` i
   sieve's lists can be longer, and a machine that can't spare the 400 MB that was measured could
   still run out.
 
-**Proved of `--turn`.** The claims are on `reversal_for` in src/turning.stet and `describe` in
-src/report.stet.
+**Proved of `--turn`.** The claims are on `reversal_for` in src/turning.stet, and on `describe` and
+`note_line` in src/report.stet.
 - An idler, or reversing the motor, is called for just when the train would turn the wrong way. With
   that done, the train turns the ornament as asked.
 - The idler has its pair's pitch, and the box holds it besides the train's own gears. It's the
   smallest that would do, in the lowest-numbered pair. The motor is only reversed if no gear would do.
-- For the same gears and times, `--turn` changes nothing but the Idler line. That comes straight
-  after the Pair lines, and only when it's needed.
+- The note on the motor alone says "reversed" just when that's needed to turn the ornament as asked.
+- For the same gears and times, `--turn` changes nothing but the Idler line and those two words of
+  the note. The Idler line comes straight after the Pair lines, and only when it's needed.
 
 **Proved of the report,** whenever one is made:
 - It's about the best train for the gears and the two times that were read.
@@ -132,8 +137,8 @@ The proofs of the ratio and the drift rest on that, since the library's gcd isn'
 - That reading the input, picking the idler and writing the report never crash.
 - That fractions are in lowest terms, so that a ratio which fits isn't refused.
 - That the report's text shows what was worked out: the gears, pitches and advice in the Pair, Idler
-  and Alone lines, every printed figure, including the drift, and the note on the motor alone.
-  Generated reports are read back and compared with exact figures.
+  and Alone lines, every printed figure, including the drift, and when the note on the motor alone
+  appears. Generated reports are read back and compared with exact figures.
 - The speed, and that the built program's vector code gives the right trains. It's compared with a
   plain exhaustive search in exact fractions, on generated boxes with and without pitches, and on a
   few of forty gears.

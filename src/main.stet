@@ -24,7 +24,8 @@ import ./words
 // starts with @PITCH gives that pitch to its unmarked gears.
 // Every --box adds its FILE's gears to the rest, so the same name can't be given twice.
 // A WAY is same or opposite. If the train would turn the ornament the other way, an Idler line says
-// which spare gear to set between the two of a pair, or else to reverse the motor.
+// which spare gear to set between the two of a pair, or else to reverse the motor. A note that the
+// motor alone does as well says "reversed" if that's needed too.
 data Options {
   motor: Text,            // its speed in rps, rpm, rph or rpd, or the TIME of one turn
   period: Text,           // how long one turn of the ornament should take
@@ -104,6 +105,7 @@ fn report_best(gears: [Gear], motor: Fraction, wanted: Fraction, way: Way?) -> T
     last search.best_train returned some(winner)
       and last report.describe(
         winner,
+        way,
         reversal_for(gears, winner, way),
         alone_in(gears),
         motor,
@@ -120,7 +122,7 @@ fn report_best(gears: [Gear], motor: Fraction, wanted: Fraction, way: Way?) -> T
     }
   )
 
-  report.describe(best, reversal_for(gears, best, way), alone_in(gears), motor, wanted)
+  report.describe(best, way, reversal_for(gears, best, way), alone_in(gears), motor, wanted)
 }
 
 fn answer_command_line() -> Text {

@@ -129,7 +129,7 @@ test "every gear that's typed is searched, however the command line is read" (
   best =
     search.best_train(unmarked(gears), Ratio { motor: minutes, ornament: 7 }) else panic("no train")
   expected = CommandResult {
-    stdout: report.describe(best, :not_needed, [], Fraction(420), Fraction(60 * minutes)),
+    stdout: report.describe(best, none, :not_needed, [], Fraction(420), Fraction(60 * minutes)),
   }
 
   box = gears.map(gear => "{gear}").join(" ")

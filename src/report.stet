@@ -5,11 +5,12 @@ import big { Integer }
 import ./fraction { Fraction, power_of_ten }
 import ./gear { Gear, Pair, Pitch, teeth_in }
 import ./train { Train, max_pairs }
-import ./turning { Idler, Reversal }
+import ./turning { Idler, Reversal, Way, way_after }
 
 // `motor` and `wanted` are the seconds that a turn of the motor takes and of the ornament should.
 pub fn describe(
   pairs: [Pair],
+  way: Way?,
   reversal: Reversal,
   alone: [Gear],
   motor: Fraction,
@@ -23,36 +24,63 @@ pub fn describe(
     "Drift   {drift_text(timing_of(teeth_in(pairs), motor, wanted).drift, wanted)}\n"
   )
 
-  // The reversal has one place, straight after the Pair lines, and nothing else depends on it.
+  // The reversal only affects the Idler line, and the way only affects the note.
+  spec exact = timing_of(teeth_in(pairs), motor, wanted)
   claim result
-    == pair_lines(pairs) + idler_line(pairs, reversal) + later_lines(pairs, alone, motor, wanted)
+    == pair_lines(pairs)
+      + idler_line(pairs, reversal)
+      + timing_lines(exact, wanted)
+      + note_line(is_no_help(exact.drift, motor, wanted), way)
+      + alone_lines(alone)
 
-  pair_lines(pairs) + idler_line(pairs, reversal) + later_lines(pairs, alone, motor, wanted)
+  timing = timing_of(teeth_in(pairs), motor, wanted)
+  pair_lines(pairs)
+    + idler_line(pairs, reversal)
+    + timing_lines(timing, wanted)
+    + note_line(is_no_help(timing.drift, motor, wanted), way)
+    + alone_lines(alone)
 }
 
-// The report from its Ratio line on.
-fn later_lines(pairs: [Pair], alone: [Gear], motor: Fraction, wanted: Fraction) -> Text {
-  require pairs.size <= max_pairs
-  claim result.contains(
-    "Drift   {drift_text(timing_of(teeth_in(pairs), motor, wanted).drift, wanted)}\n"
-  )
+fn timing_lines(timing: Timing, wanted: Fraction) -> Text {
+  claim result.contains("Drift   {drift_text(timing.drift, wanted)}\n")
 
-  Timing { ratio, actual, drift } = timing_of(teeth_in(pairs), motor, wanted)
+  Timing { ratio, actual, drift } = timing
+  var lines = "Ratio   {ratio.over}:{ratio.under} (motor turns to ornament turns)\n"
+  lines.add("Wanted  {time_text(wanted)} per turn\n")
+  lines.add("Actual  {time_text(actual)} per turn\n")
+  lines.add("Drift   {drift_text(drift, wanted)}\n")
+  lines
+}
 
-  var report = "Ratio   {ratio.over}:{ratio.under} (motor turns to ornament turns)\n"
-  report.add("Wanted  {time_text(wanted)} per turn\n")
-  report.add("Actual  {time_text(actual)} per turn\n")
-  report.add("Drift   {drift_text(drift, wanted)}\n")
-  if motor.minus(wanted).abs().minus(drift.abs()).sign() <= 0 {
-    report.add("Note    the motor alone, with no gears, does at least as well\n")
-  }
+// Whether the motor alone keeps time at least as well as a train with this drift.
+fn is_no_help(drift: Fraction, motor: Fraction, wanted: Fraction) -> Bool {
+  motor.minus(wanted).abs().minus(drift.abs()).sign() <= 0
+}
 
+fn note_line(is_due: Bool, way: Way?) -> Text {
+  // It says "reversed" just when the motor as it runs now would turn the ornament the wrong way.
+  claim result
+    == if not is_due {
+      ""
+    } else if way is some(asked) and way_after([], :not_needed) != asked {
+      "Note    the motor alone, reversed and with no gears, does at least as well\n"
+    } else {
+      "Note    the motor alone, with no gears, does at least as well\n"
+    }
+
+  if not is_due { return "" }
+  reversed = if way is some(:opposite) { "reversed and " } else { "" }
+  "Note    the motor alone, {reversed}with no gears, does at least as well\n"
+}
+
+fn alone_lines(alone: [Gear]) -> Text {
+  var lines = ""
   for gear in alone {
     mark = if gear.pitch.is_empty() { "" } else { "@{gear.pitch}" }
-    report.add("Alone   {gear.teeth}{mark} has nothing to mesh with\n")
+    lines.add("Alone   {gear.teeth}{mark} has nothing to mesh with\n")
   }
 
-  report
+  lines
 }
 
 data Timing { ratio: Fraction, actual: Fraction, drift: Fraction }

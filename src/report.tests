@@ -5,6 +5,7 @@ import ./train { Pairs }
 test "a report names each shaft, and says which way the train drifts" {
   expect describe(
     unmarked_pairs([8, 10, 12], [60, 64, 91]),
+    none,
     :not_needed,
     [],
     Fraction(60),
@@ -22,7 +23,7 @@ test "a report names each shaft, and says which way the train drifts" {
 }
 
 fn last_line(motor: Fraction, wanted: Fraction) -> Text {
-  describe(unmarked_pairs([10], [20]), :not_needed, [], motor, wanted).lines().last()
+  describe(unmarked_pairs([10], [20]), none, :not_needed, [], motor, wanted).lines().last()
     else panic("a report has lines")
 }
 
@@ -83,7 +84,7 @@ test "each figure in a report is that of the gears that it names" (
   parts = Int(fineness) + 3
   wanted = actual.times(Fraction(parts, parts + nudge))
   drift = wanted.times(Fraction(nudge.abs(), parts))
-  report = describe(unmarked_pairs(drivers, driven), :not_needed, [], motor, wanted)
+  report = describe(unmarked_pairs(drivers, driven), none, :not_needed, [], motor, wanted)
   for at in 0..pairs {
     line = text_between(report, "Pair {at + 1}  ", "\n")
     expect line.starts_with("{drivers[at]}-tooth") and line.contains("drives {driven[at]}-tooth")

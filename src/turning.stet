@@ -18,7 +18,7 @@ pub fn Reversal.fits(self, pairs: [Pair]) -> Bool {
 }
 
 // Follows the turning from the motor to the ornament. It's reversed wherever two gears touch.
-spec fn way_after(pairs: [Pair], reversal: Reversal) -> Way {
+pub spec fn way_after(pairs: [Pair], reversal: Reversal) -> Way {
   if pairs.is_empty() {
     return if reversal is :by_motor { :opposite } else { :same }
   }

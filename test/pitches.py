@@ -92,12 +92,15 @@ def idler_line(box, pairs):
 
 
 def check_turning(box, ratio, report):
-    """One way leaves this report as it is, and the other only adds the Idler line."""
+    """One way adds the Idler line, and "opposite" has any note say to reverse the motor."""
     pairs = pairs_in(report)
-    as_built, other = ("same", "opposite") if len(pairs) == 2 else ("opposite", "same")
+    as_built = "same" if len(pairs) == 2 else "opposite"
     with_idler = report.replace("Ratio", idler_line(box, pairs) + "Ratio")
-    assert run(box, ratio, "--turn", as_built) == report, f"{box} {ratio}"
-    assert run(box, ratio, "--turn", other) == with_idler, f"{box} {ratio}"
+    for way in ("same", "opposite"):
+        expected = report if way == as_built else with_idler
+        if way == "opposite":
+            expected = expected.replace("alone, with no gears", "alone, reversed and with no gears")
+        assert run(box, ratio, "--turn", way) == expected, f"{box} {ratio}"
 
 
 for _ in range(200):
