@@ -1,8 +1,14 @@
 #!/usr/bin/env python3
 """Times the built program on stocks of round sizes in several pitches, where most trains tie."""
 import os
+import random
+import re
 import resource
 import subprocess
+from bisect import bisect_right
+from fractions import Fraction
+from itertools import combinations_with_replacement
+from math import prod
 
 ROUND = [teeth for teeth in range(8, 501) if 210**9 % teeth == 0]  # no prime factor above 7
 COMMON = [teeth for teeth in ROUND if 10 <= teeth <= 120 and teeth not in (27, 49, 81, 98)]
@@ -77,3 +83,38 @@ MISSING = [
 ]
 uneven = [[teeth for teeth in COMMON if teeth not in missing] for missing in MISSING]
 assert run(uneven, "0.08333rph", "1d", 10) == HALF_SPEED
+
+rng = random.Random(1)
+
+
+def any_stock(sizes):
+    """Returns 400 gears, in pitches that each hold all of these sizes or else a share of them."""
+    in_each = int(len(sizes) * rng.choice([1, 0.75, 0.5, 0.25]))
+    return [rng.sample(sizes, min(in_each, left)) for left in range(400, 1, -in_each)]
+
+
+def any_ratio(drawers, pairs):
+    """Returns the ratio of a train that the stock can build."""
+    chosen = [rng.sample(sizes, 2) for sizes in rng.sample(drawers, pairs)]
+    return prod(Fraction(driven, driver) for driver, driven in chosen)
+
+
+def next_ratio(sizes, ratio):
+    """Returns the next ratio above this one that three pairs of these sizes could have."""
+    products = sorted({prod(side) for side in combinations_with_replacement(sizes, 3)})
+    above = ((bisect_right(products, drivers * ratio), drivers) for drivers in products)
+    return min(Fraction(products[at], drivers) for at, drivers in above if at < len(products))
+
+
+# However many trains tie, a run takes about as long as listing the sides. With half the gears,
+# that's an eighth of the time. A tie may be lost on pairs or on teeth, and may be with trains that
+# are exact, just off, or as far off on the other side.
+for sizes in [COMMON, ROUND, [teeth for teeth in ROUND if 30**9 % teeth == 0], range(10, 201, 5)]:
+    for pairs in (1, 2, 3):
+        drawers = any_stock(sizes)
+        ratio = any_ratio(drawers, pairs)
+        hair = Fraction(rng.choice([-1, 1]), 10 ** rng.randint(5, 11))
+        for wanted in (ratio, ratio * (1 + hair), (ratio + next_ratio(sizes, ratio)) / 2):
+            report = run(drawers, f"{wanted.denominator}s", f"{wanted.numerator}s", 3)
+            shown = Fraction(*map(int, re.search(r"Ratio +(\d+):(\d+)", report).groups()))
+            assert abs(shown - wanted) <= abs(ratio - wanted), f"{wanted}\n{report}"
