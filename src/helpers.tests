@@ -24,6 +24,8 @@ pub fn any_box(size: Size, kinds: (Sizes, Sizes)) -> List<Teeth> {
   })
 }
 
+pub const round_sizes: List<Teeth> = [1, 2, 3, 4, 6, 8, 9, 12, 16, 18, 24, 27, 32, 36, 48, 54]
+
 pub fn marked(pitch: Str, teeth: [Teeth]) -> List<Gear> {
   teeth.map(size => Gear { teeth: size, pitch })
 }

@@ -1,8 +1,8 @@
 import big { Integer }
 import sim
 import ./helpers {
-  BoxSize, PitchCount, Sizes, any_box, in_pitches, marked, one_drawer, pair, train_of, unmarked,
-  unmarked_pairs,
+  BoxSize, PitchCount, Sizes, any_box, in_pitches, marked, one_drawer, pair, round_sizes, train_of,
+  unmarked, unmarked_pairs,
 }
 import ./train { Teeth }
 
@@ -125,6 +125,15 @@ test "a ratio at or a hair from a train's gets the plain search's train" (
 test "pitches that share their sizes get the plain search's arrangement" (pitches: PitchCount) {
   gears = in_pitches(List.filled_by(9, _ => Teeth(2 + Sim.below(3))), pitches)
   expect_plain_answer(gears, Ratio { motor: 1 + Sim.below(16), ornament: 1 + Sim.below(8) })
+}
+
+test "round sizes, whose sides share products, get the plain search's train" (
+  nudge: Nudge,
+  pitches: PitchCount,
+) {
+  teeth = List.filled_by(9, _ => sim.one_of(round_sizes[..8]))
+  wanted = Ratio { motor: ((1 + Sim.below(36)) << 30) + nudge, ornament: (1 + Sim.below(36)) << 30 }
+  expect_plain_answer(in_pitches(teeth, pitches), wanted)
 }
 
 test "the sieve can hand over to the sweep at any step" (

@@ -1,7 +1,7 @@
 // These compare the sieve with the sweep, on boxes that are too large for search.tests' model.
 import sim
 import ./drawers { Drawers }
-import ./helpers { Sizes, any_box, in_pitches, one_drawer, train_of }
+import ./helpers { Sizes, any_box, in_pitches, one_drawer, round_sizes, train_of }
 import ./sweep { sweep }
 import ./train { Ratio }
 
@@ -44,6 +44,18 @@ test "a simple ratio, which many trains tie for, gets the sweep's train" (
 ) {
   wanted = Ratio { motor: 1 + Sim.below(600), ornament: 1 + Sim.below(60) }
   expect_same_as_sweep(any_box(size, kinds), wanted)
+}
+
+test "round sizes, whose sides share products, get the sweep's train" (
+  size: BoxSize,
+  shift: Shift,
+  nudge: Nudge,
+) {
+  gears = List.filled_by(size, _ => sim.one_of(round_sizes))
+  expect_same_as_sweep(gears, Ratio {
+    motor: max((any_product(gears, 3) << shift) + nudge, 1),
+    ornament: any_product(gears, 3) << shift,
+  })
 }
 
 test "a ratio far out of reach of large gears gets the sweep's train" {

@@ -10,6 +10,7 @@ import ./contest { Contest }
 import ./mixes { Mix, has_a_mix, is_in_mix, is_one, is_three, is_two, no_train_is_missed }
 import ./screen { Band, block_size }
 import ./stock { Origin, Stock, are_rising, is_by_product }
+import ./ties { enter_runs, run_at }
 import ./train { Pairs, Side, Train, max_pairs, max_teeth }
 import ./window { Window }
 
@@ -319,7 +320,8 @@ fn sweep_windows(
 //
 // The sides are in order of product, so for one set of drivers the trains run from too fast,
 // through promising, to too slow. Driven gears that are too fast stay so for the larger drivers
-// that follow. That leaves about one block to screen for each set of drivers.
+// that follow. That leaves about one block to screen for each set of drivers. Sides that share a
+// product keep the same time, so each run of them is taken as one.
 simd fn sweep_sides(edit contest: Contest, all_drivers: [Side], all_driven: [Side]) {
   proved require is_by_product(all_drivers) and is_by_product(all_driven)
   proved require any pairs: Pairs {
@@ -339,56 +341,76 @@ simd fn sweep_sides(edit contest: Contest, all_drivers: [Side], all_driven: [Sid
     every i in 0..j { products[i] <= products[j] }
   }
 
-  var band = band_of(contest), start: Size = 0
-  for row, drivers in all_drivers {
-    invariant are_beyond(contest, all_drivers, all_driven, start, row, 0)
+  var band = band_of(contest), start: Size = 0, row: Size = 0
+  while row < all_drivers.size {
+    invariant are_beyond(contest, all_drivers, all_driven, start, row, row, 0)
 
+    drivers = run_at(all_drivers, row)
+    next_row = row + drivers.size
+    product = drivers[0].product()
     var at = start
     while at < all_driven.size {
       invariant contest.follows(old contest) and keeps_challengers(band, contest)
-      invariant are_beyond(contest, all_drivers, all_driven, start, row, at)
+      invariant are_beyond(contest, all_drivers, all_driven, start, row, next_row, at)
 
       prove products[at..at + block_size].is_sorted()
-      verdicts = band.screen(drivers.product(), products[at..at + block_size])
+      verdicts = band.screen(product, products[at..at + block_size])
       if verdicts.too_fast != 0 { start = at + verdicts.too_fast.count_ones() }
-      prove are_beyond(contest, all_drivers, all_driven, start, row, at)
+      prove are_beyond(contest, all_drivers, all_driven, start, row, next_row, at)
 
       spec before = contest
-      var promising = u64(verdicts.promising())
+      var promising = u64(verdicts.promising()), untried = at
       while promising != 0 {
         invariant contest.follows(before) and keeps_challengers(band, contest)
-        invariant every j in at..min(at + block_size, all_driven.size) {
-          if contest.has_challenger(Train { drivers, driven: all_driven[j] }) {
-            has_bit(promising, j - at)
+        invariant untried >= at
+        invariant are_beyond(contest, all_drivers, all_driven, start, row, next_row, untried)
+        invariant every i in row..next_row {
+          every j in at..min(at + block_size, all_driven.size) {
+            if contest.has_challenger(Train { drivers: all_drivers[i], driven: all_driven[j] }) {
+              has_bit(promising, j - at)
+            }
           }
         }
 
-        driven = all_driven.get(at + masks.first_set_bit(promising)) else break
-        if contest.enter(Train { drivers, driven }) { band = band_of(contest) }
+        column = at + masks.first_set_bit(promising)
+        if column >= all_driven.size { break }
+        if column >= untried {
+          prove are_beyond(contest, all_drivers, all_driven, start, row, next_row, column)
+          driven = run_at(all_driven, column)
+          if enter_runs(edit contest, drivers, driven) { band = band_of(contest) }
+          untried = column + driven.size
+          prove every i in row..next_row { drivers.has(all_drivers[i]) }
+          prove every j in column..untried { driven.has(all_driven[j]) }
+        }
+
         promising = masks.clear_first_set_bit(promising)
       }
 
-      prove are_beyond(contest, all_drivers, all_driven, start, row, at + block_size)
+      prove are_beyond(contest, all_drivers, all_driven, start, row, next_row, at + block_size)
       if verdicts.too_slow != 0 { break }
-      at += block_size
+      at = max(at + block_size, untried)
     }
+
+    row = next_row
   }
 }
 
 // Picture a row for each side of drivers, and a column for each driven side. This says that no
-// challenger is in a column before `start`, or comes before this row and column in reading order.
+// challenger is in a column before `start` or a row before `row`, and that none in the rows from
+// there to `next_row` is before this column.
 spec fn are_beyond(
   contest: Contest,
   all_drivers: [Side],
   all_driven: [Side],
   start: Int,
   row: Int,
+  next_row: Int,
   column: Int,
 ) -> Bool {
   every i, drivers in all_drivers {
     every j, driven in all_driven {
       if contest.has_challenger(Train { drivers, driven }) {
-        j >= start and (i > row or (i == row and j >= column))
+        j >= start and i >= row and (i >= next_row or j >= column)
       }
     }
   }

@@ -329,6 +329,18 @@ fn Train.wins_tie(self, other: Train) -> Bool {
     < (other.drivers.size, other.total_teeth(), other.drivers.gears(), other.driven.gears())
 }
 
+// The order of ties between trains that only differ in one side.
+pub fn Side.is_simpler_than(self, other: Side) -> Bool {
+  (@total_teeth(), @gears()) < (other.total_teeth(), other.gears())
+}
+
+pub proof fn simpler_sides_are_no_worse(a: Train, b: Train, wanted: Ratio) {
+  require a.drivers.product() == b.drivers.product(), a.driven.product() == b.driven.product()
+  require a.drivers.size == b.drivers.size
+  require not b.drivers.is_simpler_than(a.drivers), not b.driven.is_simpler_than(a.driven)
+  claim a == b or is_better(a, b, wanted)
+}
+
 pub fn Train.total_teeth(self) -> Int {
   claim result == teeth_of(self)
 
