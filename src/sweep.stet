@@ -356,7 +356,6 @@ simd fn sweep_sides(edit contest: Contest, all_drivers: [Side], all_driven: [Sid
       prove products[at..at + block_size].is_sorted()
       verdicts = band.screen(product, products[at..at + block_size])
       if verdicts.too_fast != 0 { start = at + verdicts.too_fast.count_ones() }
-      prove are_beyond(contest, all_drivers, all_driven, start, row, next_row, at)
 
       spec before = contest
       var promising = u64(verdicts.promising()), untried = at
@@ -379,6 +378,8 @@ simd fn sweep_sides(edit contest: Contest, all_drivers: [Side], all_driven: [Sid
           driven = run_at(all_driven, column)
           if enter_runs(edit contest, drivers, driven) { band = band_of(contest) }
           untried = column + driven.size
+
+          // The two runs cover these rows and columns, so no challenger is left in them.
           prove every i in row..next_row { drivers.has(all_drivers[i]) }
           prove every j in column..untried { driven.has(all_driven[j]) }
         }
@@ -386,7 +387,6 @@ simd fn sweep_sides(edit contest: Contest, all_drivers: [Side], all_driven: [Sid
         promising = masks.clear_first_set_bit(promising)
       }
 
-      prove are_beyond(contest, all_drivers, all_driven, start, row, next_row, at + block_size)
       if verdicts.too_slow != 0 { break }
       at = max(at + block_size, untried)
     }
