@@ -341,29 +341,30 @@ simd fn sweep_sides(edit contest: Contest, all_drivers: [Side], all_driven: [Sid
     every i in 0..j { products[i] <= products[j] }
   }
 
-  var band = band_of(contest), start: Size = 0, row: Size = 0
-  while row < all_drivers.size {
-    invariant are_beyond(contest, all_drivers, all_driven, start, row, row, 0)
+  // Finding a run of drivers takes time, so it's only done once one of their trains is promising.
+  var band = band_of(contest), start: Size = 0, next_row: Size = 0
+  for row, drivers in all_drivers {
+    invariant are_beyond(contest, all_drivers, all_driven, start, max(row, next_row), 0, 0)
 
-    drivers = run_at(all_drivers, row)
-    next_row = row + drivers.size
-    product = drivers[0].product()
+    if row < next_row { continue }
+    spec run_end = row + run_at(all_drivers, row).size
     var at = start
     while at < all_driven.size {
       invariant contest.follows(old contest) and keeps_challengers(band, contest)
-      invariant are_beyond(contest, all_drivers, all_driven, start, row, next_row, at)
+      invariant are_beyond(contest, all_drivers, all_driven, start, row, run_end, at)
+      invariant next_row <= run_end
 
       prove products[at..at + block_size].is_sorted()
-      verdicts = band.screen(product, products[at..at + block_size])
+      verdicts = band.screen(drivers.product(), products[at..at + block_size])
       if verdicts.too_fast != 0 { start = at + verdicts.too_fast.count_ones() }
 
       spec before = contest
       var promising = u64(verdicts.promising()), untried = at
       while promising != 0 {
         invariant contest.follows(before) and keeps_challengers(band, contest)
-        invariant untried >= at
-        invariant are_beyond(contest, all_drivers, all_driven, start, row, next_row, untried)
-        invariant every i in row..next_row {
+        invariant untried >= at and next_row <= run_end
+        invariant are_beyond(contest, all_drivers, all_driven, start, row, run_end, untried)
+        invariant every i in row..run_end {
           every j in at..min(at + block_size, all_driven.size) {
             if contest.has_challenger(Train { drivers: all_drivers[i], driven: all_driven[j] }) {
               has_bit(promising, j - at)
@@ -374,14 +375,15 @@ simd fn sweep_sides(edit contest: Contest, all_drivers: [Side], all_driven: [Sid
         column = at + masks.first_set_bit(promising)
         if column >= all_driven.size { break }
         if column >= untried {
-          prove are_beyond(contest, all_drivers, all_driven, start, row, next_row, column)
-          driven = run_at(all_driven, column)
-          if enter_runs(edit contest, drivers, driven) { band = band_of(contest) }
-          untried = column + driven.size
+          prove are_beyond(contest, all_drivers, all_driven, start, row, run_end, column)
+          rows = run_at(all_drivers, row)
+          columns = run_at(all_driven, column)
+          if enter_runs(edit contest, rows, columns) { band = band_of(contest) }
+          (next_row, untried) = (row + rows.size, column + columns.size)
 
           // The two runs cover these rows and columns, so no challenger is left in them.
-          prove every i in row..next_row { drivers.has(all_drivers[i]) }
-          prove every j in column..untried { driven.has(all_driven[j]) }
+          prove every i in row..run_end { rows.has(all_drivers[i]) }
+          prove every j in column..untried { columns.has(all_driven[j]) }
         }
 
         promising = masks.clear_first_set_bit(promising)
@@ -390,27 +392,25 @@ simd fn sweep_sides(edit contest: Contest, all_drivers: [Side], all_driven: [Sid
       if verdicts.too_slow != 0 { break }
       at = max(at + block_size, untried)
     }
-
-    row = next_row
   }
 }
 
 // Picture a row for each side of drivers, and a column for each driven side. This says that no
 // challenger is in a column before `start` or a row before `row`, and that none in the rows from
-// there to `next_row` is before this column.
+// there to `run_end` is before this column.
 spec fn are_beyond(
   contest: Contest,
   all_drivers: [Side],
   all_driven: [Side],
   start: Int,
   row: Int,
-  next_row: Int,
+  run_end: Int,
   column: Int,
 ) -> Bool {
   every i, drivers in all_drivers {
     every j, driven in all_driven {
       if contest.has_challenger(Train { drivers, driven }) {
-        j >= start and i >= row and (i >= next_row or j >= column)
+        j >= start and i >= row and (i >= run_end or j >= column)
       }
     }
   }
