@@ -13,7 +13,8 @@ None.
 5. The drift I'm shown is the drift of the train I'm shown, and it's only called exact if it is.
 6. The same gears give the same report, in whatever order I list them, and however I divide them
    among files and the command line.
-7. A box of forty gears takes seconds at most, however they're divided among pitches.
+7. A box of forty gears takes seconds at most, however they're divided among pitches. A stock of
+   some 800 round sizes in several pitches takes under 10 seconds.
 8. With `--turn`, whichever of the report's advice I follow, the ornament turns the way I asked.
 9. `--turn` changes nothing in the report but the Idler line, and the words "reversed and" in the
    note on the motor alone. It never breaks a tie, even where another train would have had an idler.
