@@ -86,15 +86,15 @@ in vector instructions, and compare the promising ones exactly in 128 bits.
 | 200 gears in three pitches, each with 8 to 127 teeth | 1 to 5 ms | under 2 MB |
 | 200 gears in three pitches, whose sizes lie far apart | up to 0.1 s | 6 MB |
 | 800 unmarked gears in 400 sizes, for a moon, a pregnancy or a term | 1.2 to 1.4 ms | under 2 MB |
-| 37 round sizes in each of 20 pitches, for `-m 0.08333rph -p 1d` | 3 s | 2 MB |
-| 97 round sizes in each of 8 pitches, for a moon from a motor of `1w` or `12h` | 3 to 4 s | 16 MB |
+| 37 round sizes in each of 20 pitches, for `-m 0.08333rph -p 1d` | 2.5 to 4 s | 2 MB |
+| 97 round sizes in each of 8 pitches, for a moon from a motor of `1w` or `12h` | 2.5 to 5 s | 16 MB |
 | 28 of the 37 sizes in each of 18 pitches, no two alike, for `-m 0.08333rph -p 1d` | 1.3 s | 2 MB |
 | All 1625 sizes, for a ratio of 3.14159265358979 | 50 ms | 3 MB |
 | All 1625 sizes, for a ratio of 2.0000000001, which most sides tie for | 5 s | 6 MB |
 
 About 1 ms of a run with 800 gears goes on starting the process and getting its arguments. If the
 sweep takes over, its time grows with the cube of the number of different sizes, counting each
-pitch's separately, however many trains tie: 0.4 to 2 s for 400 sizes, 3 to 6 s for 800 round ones,
+pitch's separately, however many trains tie: 0.4 to 2 s for 400 sizes, 3 to 7 s for 800 round ones,
 40 s for 1227 and 70 s for 1527. It lists the sides a window of products at a time, so its memory
 levels off at about 400 MB. The sieve can take as much before it gives up. Each pitch that has two
 or more gears takes up to 16 KB more.
