@@ -1,30 +1,22 @@
 # Notes
 
-## Open questions
-None.
-
 ## Rules that must always hold
 1. No train that meshes and that my box could build, from all of its files, keeps better time than
-   the one I'm shown.
+   the one I'm shown. So no screen or shortcut may throw away a train that could win or tie.
 2. Every pair I'm shown meshes, and I own each gear shown, in that pitch and that many times.
-3. The quick screen never throws away a train that could win or tie.
-4. Numbers too large for the arithmetic are refused with a clear message, and never give a wrong
+3. Numbers too large for the arithmetic are refused with a clear message, and never give a wrong
    answer or a crash.
-5. The drift I'm shown is the drift of the train I'm shown, and it's only called exact if it is.
-6. The same gears give the same report, in whatever order I list them, and however I divide them
+4. The drift I'm shown is the drift of the train I'm shown, and it's only called exact if it is.
+5. The same gears give the same report, in whatever order I list them, and however I divide them
    among files and the command line.
-7. A box of forty gears takes seconds at most, however they're divided among pitches. A stock of
+6. A box of forty gears takes seconds at most, however they're divided among pitches. A stock of
    some 800 round sizes in several pitches takes under 10 seconds.
-8. With `--turn`, whichever of the report's advice I follow, the ornament turns the way I asked.
-9. `--turn` changes nothing in the report but the Idler line, and the words "reversed and" in the
-   note on the motor alone. It never breaks a tie, even where another train would have had an idler.
+7. With `--turn`, whichever of the report's advice I follow, the ornament turns the way I asked.
+   The way never decides a tie, even where another train would have had an idler.
 
 ## Other rules
-- A train has at least one pair. The report adds a note if the motor by itself would do as well.
-- A box with fewer than two gears is refused, and so is one in which no two gears mesh. No box is
-  refused for its size. A period that's out of the box's reach gets the closest train, with its
-  large drift.
-- The idler is the smallest gear that meshes among those that the train leaves over, by rule 2.
+- No box is refused for being large. A period that's out of the box's reach gets the closest train,
+  with its large drift.
 - `--turn` compares the ornament with the motor as it runs now, before any reversing. The train and
   the motor alone are separate choices, so the Idler line doesn't apply to the motor alone.
 - A carriage return by itself ends a line of a box file. On the command line it's refused, as part
