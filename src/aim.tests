@@ -1,4 +1,5 @@
 import sim
+import ./helpers { Nudge }
 
 const no_limit: Product = u32.max_value()
 
@@ -36,8 +37,6 @@ test "the screen only passes the sides that a whole number can go with" {
 test "the screen passes every side until there's a leader" (gear: Teeth, wanted: Ratio) {
   expect passing(Aim.everything(wanted).row(gear), 1, 100).size == 100
 }
-
-type Nudge = Int where -1 <= it <= 1
 
 test "the leader itself passes the screen and the window, however close it is" (
   gears: (Teeth, Teeth, Teeth),

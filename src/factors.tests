@@ -1,6 +1,6 @@
 import sim
 import ./budget { OverBudget }
-import ./helpers { BoxSize, Sizes, any_box }
+import ./helpers { Sizes, SmallBoxSize, any_box }
 
 fn sides_in(gears: [Teeth], pairs: Pairs, window: Window, steps: Size = 1 << 40) -> List<Side> {
   stock = Stock(gears)
@@ -32,7 +32,7 @@ test "splitting stops when the budget runs out" {
 type Width = Int where 0 <= it <= 32
 
 test "a window has the listed sides whose products are in it" (
-  size: BoxSize,
+  size: SmallBoxSize,
   kinds: (Sizes, Sizes),
   pairs: Pairs,
   bits: Width,

@@ -1,3 +1,5 @@
+import ./helpers { Positive }
+
 test "arithmetic is exact, and gives lowest terms" {
   expect Fraction(1, 6).plus(Fraction(1, 3)) == Fraction(1, 2)
   expect Fraction(1, 6).minus(Fraction(2, 3)) == Fraction(-1, 2)
@@ -23,8 +25,6 @@ test "any sum is in lowest terms" (a: Over, b: Under, c: Over, d: Under) {
   expect sum.over.to_int() == over / over.gcd(under)
   expect sum.under.to_int() == under / over.gcd(under)
 }
-
-type Positive = Int where it >= 1
 
 // The library's gcd isn't proved. If it missed a factor, a ratio that fits would be refused.
 test "a common factor of any length cancels" (

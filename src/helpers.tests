@@ -7,7 +7,15 @@ pub fn train_of(drivers: [Teeth], driven: [Teeth]) -> Train {
   Train { drivers: Side.of(drivers), driven: Side.of(driven) }
 }
 
-pub type BoxSize = Int where 0 <= it <= 9
+// How many gears a generated box has. A plain search can try every train in a small one.
+pub type SmallBoxSize = Int where 0 <= it <= 9
+pub type MediumBoxSize = Int where 10 <= it <= 20
+pub type LargeBoxSize = Int where 10 <= it <= 32
+
+// Leaves a ratio as it is, or moves it a hair either way.
+pub type Nudge = Int where -1 <= it <= 1
+
+pub type Positive = Int where it >= 1
 
 // Small sizes make copies and ties common, and large ones strain the arithmetic.
 pub table Sizes | smallest: Int | largest: Int {

@@ -1,7 +1,7 @@
 // These tests run the real main on a simulated machine.
 import sim
 import server/scenarios { CommandResult, run_command, write_file }
-import ./helpers { BoxSize, PitchCount, Sizes, any_box, in_pitches, unmarked }
+import ./helpers { PitchCount, Sizes, SmallBoxSize, any_box, in_pitches, unmarked }
 
 fn with_tool(scene: fn()) { scenarios.run(main, autostart: false, scene) }
 
@@ -121,7 +121,7 @@ test "the usual command line is read just as std/cli reads it" (phrases: List<Ph
 type Minutes = Int where 1 <= it <= 500
 
 test "every gear that's typed is searched, however the command line is read" (
-  size: BoxSize,
+  size: SmallBoxSize,
   kinds: (Sizes, Sizes),
   minutes: Minutes,
 ) with scenarios {
@@ -295,7 +295,7 @@ fn write_box(name: Str, gears: [Gear]) {
 }
 
 test "every gear is searched, however they're divided among files and the command line" (
-  size: BoxSize,
+  size: SmallBoxSize,
   kinds: (Sizes, Sizes),
   pitches: PitchCount,
   files: FileCount,
@@ -570,7 +570,7 @@ fn ways_advised(text: Str) -> List<Way> {
 }
 
 test "whichever advice I follow, the ornament turns as asked, and --turn changes nothing else" (
-  size: BoxSize,
+  size: SmallBoxSize,
   kinds: (Sizes, Sizes),
   pitches: PitchCount,
   minutes: Minutes,

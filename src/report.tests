@@ -1,4 +1,4 @@
-import ./helpers { Sizes, any_box, unmarked_pairs }
+import ./helpers { Positive, Sizes, any_box, unmarked_pairs }
 import ./period
 import ./train { Pairs }
 
@@ -45,8 +45,6 @@ test "times are rounded before they're split into units" {
   expect time_text(Fraction(2, 3000)) == "0.000667s"
 }
 
-type Positive = Int where it >= 1
-
 fn expect_rounded(shown: Fraction, exact: Fraction) {
   error = shown.minus(exact).abs()
   expect error.minus(Fraction(1, 2000)).sign() <= 0
@@ -65,13 +63,13 @@ fn text_between(text: Str, start: Str, end: Str) -> Text {
   (text.cut_text(start).1 else panic("the report has each line")).cut_text(end).0
 }
 
-type Nudge = Int where -2 <= it <= 2
+type PartsSlow = Int where -2 <= it <= 2
 
 test "each figure in a report is that of the gears that it names" (
   kinds: (Sizes, Sizes),
   pairs: Pairs,
   turn: (Positive, Positive),
-  nudge: Nudge,
+  slow_by: PartsSlow,
   fineness: u32,
 ) {
   (drivers, driven) = (any_box(pairs, kinds), any_box(pairs, kinds))
@@ -80,10 +78,10 @@ test "each figure in a report is that of the gears that it names" (
   motor = Fraction(turn.0, turn.1)
   actual = motor.times(ratio)
 
-  // The train is slow by `nudge` parts in `parts`.
+  // The train is slow by that many parts in `parts`.
   parts = Int(fineness) + 3
-  wanted = actual.times(Fraction(parts, parts + nudge))
-  drift = wanted.times(Fraction(nudge.abs(), parts))
+  wanted = actual.times(Fraction(parts, parts + slow_by))
+  drift = wanted.times(Fraction(slow_by.abs(), parts))
   report = describe(unmarked_pairs(drivers, driven), none, :not_needed, [], motor, wanted)
   for at in 0..pairs {
     line = text_between(report, "Pair {at + 1}  ", "\n")
@@ -94,11 +92,11 @@ test "each figure in a report is that of the gears that it names" (
   expect_rounded(period.read_period(text_between(report, "Wanted", "per")), wanted)
   expect_rounded(period.read_period(text_between(report, "Actual", "per")), actual)
   expect report.contains("Note") == (drift.minus(motor.minus(wanted).abs()).sign() >= 0)
-  expect report.contains("exact") == (nudge == 0)
-  if nudge == 0 { return }
+  expect report.contains("exact") == (slow_by == 0)
+  if slow_by == 0 { return }
 
-  direction = if nudge > 0 { "slow" } else { "fast" }
+  direction = if slow_by > 0 { "slow" } else { "fast" }
   expect_rounded(period.read_period(text_between(report, "Drift", direction)), drift)
   percent = Fraction.from_decimal(text_between(report, "per turn (", "%")) else panic("no percent")
-  expect_rounded(percent, Fraction(100 * nudge.abs(), parts))
+  expect_rounded(percent, Fraction(100 * slow_by.abs(), parts))
 }

@@ -1,8 +1,8 @@
 import big { Integer }
 import sim
 import ./helpers {
-  BoxSize, PitchCount, Sizes, any_box, in_pitches, marked, one_drawer, pair, round_sizes, train_of,
-  unmarked, unmarked_pairs,
+  Nudge, PitchCount, Sizes, SmallBoxSize, any_box, in_pitches, marked, one_drawer, pair,
+  round_sizes, train_of, unmarked, unmarked_pairs,
 }
 import ./train { Teeth }
 
@@ -93,7 +93,7 @@ fn expect_plain_answer(gears: [Gear], wanted: Ratio) {
 }
 
 test "any ratio gets the plain search's train" (
-  size: BoxSize,
+  size: SmallBoxSize,
   kinds: (Sizes, Sizes),
   wanted: Ratio,
   pitches: PitchCount,
@@ -102,8 +102,6 @@ test "any ratio gets the plain search's train" (
   expect_plain_answer(unmarked(teeth), wanted)
   expect_plain_answer(in_pitches(teeth, pitches), wanted)
 }
-
-type Nudge = Int where -1 <= it <= 1
 
 test "a ratio at or a hair from a train's gets the plain search's train" (
   kinds: (Sizes, Sizes),

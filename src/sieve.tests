@@ -1,7 +1,9 @@
 // These compare the sieve with the sweep, on boxes that are too large for search.tests' model.
 import sim
 import ./drawers { Drawers }
-import ./helpers { Sizes, any_box, in_pitches, one_drawer, round_sizes, train_of }
+import ./helpers {
+  LargeBoxSize, Nudge, Sizes, any_box, in_pitches, one_drawer, round_sizes, train_of,
+}
 import ./sweep { sweep }
 import ./train { Ratio }
 
@@ -14,8 +16,6 @@ fn expect_same_as_sweep(teeth: [Teeth], wanted: Ratio) {
   }
 }
 
-type BoxSize = Int where 10 <= it <= 32
-type Nudge = Int where -1 <= it <= 1
 type Shift = Int where 0 <= it <= 30
 
 fn any_product(gears: [Teeth], pairs: Pairs) -> Int {
@@ -25,7 +25,7 @@ fn any_product(gears: [Teeth], pairs: Pairs) -> Int {
 }
 
 test "a ratio at or near a train's gets the sweep's train" (
-  size: BoxSize,
+  size: LargeBoxSize,
   kinds: (Sizes, Sizes),
   pairs: Pairs,
   shift: Shift,
@@ -39,7 +39,7 @@ test "a ratio at or near a train's gets the sweep's train" (
 }
 
 test "a simple ratio, which many trains tie for, gets the sweep's train" (
-  size: BoxSize,
+  size: LargeBoxSize,
   kinds: (Sizes, Sizes),
 ) {
   wanted = Ratio { motor: 1 + Sim.below(600), ornament: 1 + Sim.below(60) }
@@ -47,7 +47,7 @@ test "a simple ratio, which many trains tie for, gets the sweep's train" (
 }
 
 test "round sizes, whose sides share products, get the sweep's train" (
-  size: BoxSize,
+  size: LargeBoxSize,
   shift: Shift,
   nudge: Nudge,
 ) {

@@ -1,13 +1,12 @@
 import sim
 import ./drawers { Drawers }
-import ./helpers { PitchCount, Sizes, any_box, in_pitches, one_drawer }
+import ./helpers { MediumBoxSize, PitchCount, Sizes, any_box, in_pitches, one_drawer }
 import ./train { Ratio }
 
-type BoxSize = Int where 10 <= it <= 20
 type Listed = Int where 20 <= it <= 200
 
 test "small windows give the same train as one large one" (
-  size: BoxSize,
+  size: MediumBoxSize,
   kinds: (Sizes, Sizes),
   most_listed: Listed,
   pitches: PitchCount,
@@ -23,7 +22,7 @@ test "small windows give the same train as one large one" (
 }
 
 test "the windows have each side once, and only a single product overfills one" (
-  size: BoxSize,
+  size: MediumBoxSize,
   kinds: (Sizes, Sizes),
 ) {
   stock = Stock(any_box(size, kinds))

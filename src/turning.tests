@@ -1,5 +1,5 @@
 import sim
-import ./helpers { BoxSize, PitchCount, Sizes, any_box, in_pitches, marked, pair, unmarked }
+import ./helpers { PitchCount, Sizes, SmallBoxSize, any_box, in_pitches, marked, pair, unmarked }
 import ./train { Pairs }
 
 fn idler(teeth: Teeth, place: Size) -> Reversal { :by_idler(Idler { teeth, place }) }
@@ -32,7 +32,7 @@ test "a spare gear in another pitch is no use" {
 
 test "the idler is the smallest gear left over that meshes, in the first pair that it fits" (
   size: Pairs,
-  spares: BoxSize,
+  spares: SmallBoxSize,
   kinds: (Sizes, Sizes),
   pitches: PitchCount,
 ) {

@@ -1,5 +1,5 @@
 import sim
-import ./helpers { BoxSize, PitchCount, Sizes, any_box, in_pitches, marked, pitches, unmarked }
+import ./helpers { PitchCount, Sizes, SmallBoxSize, any_box, in_pitches, marked, pitches, unmarked }
 
 fn message_for(word: Str) -> Text {
   _ = read_gear(word) catch bad { return bad.message }
@@ -59,7 +59,7 @@ test "a bad word's message has its line, counting blank ones" {
 }
 
 test "a box reads back from a file, however it's laid out" (
-  size: BoxSize,
+  size: SmallBoxSize,
   kinds: (Sizes, Sizes),
   count: PitchCount,
 ) {
