@@ -66,4 +66,16 @@ test "copies add up across files, each of which has its own start and end" {
 test "two spellings of one file count as two files" {
   files: Files = [("drawer.txt", "15 60\n")]
   expect run("-m 1h -p 16h -b drawer.txt -b ./drawer.txt", files) == run("-m 1h -p 16h 15 15 60 60")
+  expect_report(
+    "--motor 1h --period 16h --box drawer.txt --box ./drawer.txt",
+    """
+      Pair 1  15-tooth gear on the motor drives 60-tooth gear on shaft 1
+      Pair 2  15-tooth gear on shaft 1 drives 60-tooth gear on the ornament
+      Ratio   16:1 (motor turns to ornament turns)
+      Wanted  16h per turn
+      Actual  16h per turn
+      Drift   none, the train is exact
+      """,
+    files,
+  )
 }

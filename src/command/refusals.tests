@@ -40,6 +40,7 @@ test "numbers are accepted up to the limits of the arithmetic, and refused past 
   expect run("-m 9223372036854775807s -p 1s 1 1625").stdout.contains("Ratio   1:1625 ")
   expect run("-m 1{"0".repeat(40)}s -p 2{"0".repeat(40)}s 1 2").stdout.contains("exact")
   expect_refusal("-m 1s -p 9223372036854775808s 1 2", too_wide)
+  expect_refusal("--motor 1s --period 9223372036854775808s 1 1625", too_wide)
   expect_refusal("-m 9223372036854775808s -p 1s 1 2", too_wide)
   expect_refusal("-m 1s -p 1.00000000000000000001s 1 2", too_wide)
   for teeth in ["1626", "65537", "99999999999999999999999"] {
@@ -103,6 +104,15 @@ test "a name that's given twice is refused before any file is read" {
   )
 
   expect_refusal("-m 1h -p 16h -b gone -b drawer.txt --box=drawer.txt", message, files)
+}
+
+test "a bad time is reported ahead of any bad gear or file" {
+  expect_refusal(
+    "--motor 5 --period moon --box gone.txt 10 60 x",
+    "--motor has to be a speed such as 2.5rpm, or the time of one turn such as 12h",
+  )
+
+  expect_refusal("-m 1h -p 0d --box gone.txt 10 60 x", "--period has to be more than zero")
 }
 
 test "the first problem is reported, taking the typed gears and then the files in order" {

@@ -158,6 +158,23 @@ test "the motor alone already turns the same way" {
   )
 }
 
+test "the motor may have to be reversed both for the train and by itself" {
+  expect_report(
+    "--motor 1d --period 1d --turn opposite 20@m1 21@m1 30@m1 31@m1 9",
+    """
+      Pair 1  21-tooth gear on the motor drives 20-tooth gear on shaft 1 (pitch m1)
+      Pair 2  30-tooth gear on shaft 1 drives 31-tooth gear on the ornament (pitch m1)
+      Idler   none, so reverse the motor
+      Ratio   62:63 (motor turns to ornament turns)
+      Wanted  1d per turn
+      Actual  23h 37m 8.571s per turn
+      Drift   22m 51.429s fast per turn (1.587%)
+      Note    the motor alone, reversed and with no gears, does at least as well
+      Alone   9 has nothing to mesh with
+      """,
+  )
+}
+
 test "whichever advice I follow, the ornament turns as asked, and --turn changes nothing else" (
   size: SmallBoxSize,
   kinds: (Sizes, Sizes),
