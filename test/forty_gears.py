@@ -1,13 +1,12 @@
 #!/usr/bin/env python3
 """Checks the built program's vector code against a plain exhaustive search with exact fractions."""
-import os
 import random
-import re
-import subprocess
 from collections import Counter
 from fractions import Fraction
 from itertools import combinations
 from math import prod
+
+from harness import report_for
 
 FORTY = [
     8, 9, 10, 11, 12, 13, 14, 15, 16, 18, 20, 21, 23, 24, 25, 28, 30, 32, 35, 36,
@@ -30,21 +29,18 @@ def smallest_error(box, ratio):
 
 
 def check(box, motor, period, motor_seconds, period_seconds):
-    command = [os.environ["PROGRAM"], "-m", motor, "-p", period, *map(str, box)]
-    report = subprocess.run(command, capture_output=True, text=True, check=True, timeout=5).stdout
-    context = f"{command[1:]}\n{report}"
+    report = report_for(motor, period, *box, seconds=5)
+    context = f"-m {motor} -p {period} {box}\n{report}"
 
-    gears = [int(teeth) for teeth in re.findall(r"(\d+)-tooth", report)]
-    assert len(gears) in (2, 4, 6) and not Counter(gears) - Counter(box), context
+    assert len(report.pairs) in (1, 2, 3), context
+    assert not Counter(report.drivers + report.driven) - Counter(box), context
 
-    drift = motor_seconds * Fraction(prod(gears[1::2]), prod(gears[::2])) - period_seconds
+    drift = motor_seconds * Fraction(prod(report.driven), prod(report.drivers)) - period_seconds
     least = smallest_error(box, Fraction(period_seconds) / motor_seconds) * motor_seconds
     assert abs(drift) == least, context
 
-    line = re.search(r"Drift +(.*)", report)[1]
-    seconds = {"d": DAY, "h": 3600, "m": 60, "s": 1}
-    shown = sum(Fraction(n) * seconds[unit] for n, unit in re.findall(r"([\d.]+)([dhms])\b", line))
-    assert abs(shown - least) <= min(Fraction(1, 2000), least / 200), context
+    line = report.drift
+    assert abs(report.drift_seconds - least) <= min(Fraction(1, 2000), least / 200), context
     assert ("slow" in line, "fast" in line) == (drift > 0, drift < 0), context
     assert ("exact" in line) == (drift == 0), context
 

@@ -1,22 +1,13 @@
 #!/usr/bin/env python3
 """Gives the built program times that are nearly as long as one argument can be."""
-import os
 import random
-import subprocess
 from math import isqrt
 
-
-def run(motor, period):
-    command = [os.environ["PROGRAM"], "-m", motor, "-p", period, "10", "20"]
-    try:
-        return subprocess.run(command, capture_output=True, text=True, timeout=30)
-    except subprocess.TimeoutExpired:
-        raise SystemExit(f"no answer in 30 s for a period that starts {period[:40]}") from None
-
+from harness import report_for, run
 
 # The denominator of this sum grows with every amount.
 primes = [n for n in range(2, 150_000) if all(n % d for d in range(2, isqrt(n) + 1))]
-refused = run("1s", "".join(f"1/{prime}s" for prime in primes))
+refused = run("1s", "".join(f"1/{prime}s" for prime in primes), 10, 20, seconds=30)
 assert refused.returncode == 2 and "would overflow" in refused.stderr, refused.stderr
 
 rng = random.Random(1)
@@ -46,6 +37,6 @@ def amounts(forms, digits, length):
 for forms in [[form] for form in FORMS] + [FORMS]:
     for first, then in [(12, 12), (25_000, 2), (300, 5000)]:
         turn = amounts(forms, first, 25_000) + amounts(forms, then, 25_000)
-        answer = run("".join(turn), "".join(turn + rng.sample(turn, len(turn))))
-        assert answer.returncode == 0, answer.stderr
-        assert "Ratio   2:1 " in answer.stdout and "is exact" in answer.stdout, answer.stdout[:200]
+        twice = turn + rng.sample(turn, len(turn))
+        report = report_for("".join(turn), "".join(twice), 10, 20, seconds=30)
+        assert report.ratio == (2, 1) and "is exact" in report.drift, report[:200]

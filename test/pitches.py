@@ -1,14 +1,13 @@
 #!/usr/bin/env python3
 """Checks the built program on boxes of several pitches, against a plain search of their pairs."""
-import os
 import random
-import re
-import subprocess
 from bisect import bisect_left
 from collections import Counter
 from fractions import Fraction
 from itertools import combinations, permutations
 from math import prod
+
+from harness import report_for, times_for
 
 rng = random.Random(1)
 
@@ -17,20 +16,13 @@ def word(teeth, pitch):
     return f"{teeth}@{pitch}" if pitch else str(teeth)
 
 
-def run(box, ratio, *options):
+def report_for_box(box, ratio, *options):
     """Returns the report for a box that's shuffled, and split between a file and the arguments."""
     words = [word(*gear) for gear in rng.sample(box, len(box))]
     typed = rng.randint(0, min(len(words), 40))
     with open("box.txt", "w") as file:
         file.write("\n".join(words[typed:]))
-    times = ["-m", f"{ratio.denominator}s", "-p", f"{ratio.numerator}s"]
-    command = [os.environ["PROGRAM"], *times, *options, "-b", "box.txt", *words[:typed]]
-    return subprocess.run(command, capture_output=True, text=True, check=True, timeout=10).stdout
-
-
-def pairs_in(report):
-    found = re.findall(r"(\d+)-tooth.* (\d+)-tooth[^(\n]*(?:\(pitch (.*)\))?", report)
-    return [(int(driver), int(driven), pitch) for driver, driven, pitch in found]
+    return report_for(*times_for(ratio), *options, "-b", "box.txt", *words[:typed], seconds=10)
 
 
 def used_by(pairs):
@@ -93,14 +85,14 @@ def idler_line(box, pairs):
 
 def check_turning(box, ratio, report):
     """One way adds the Idler line, and "opposite" has any note say to reverse the motor."""
-    pairs = pairs_in(report)
+    pairs = report.pairs
     as_built = "same" if len(pairs) == 2 else "opposite"
     with_idler = report.replace("Ratio", idler_line(box, pairs) + "Ratio")
     for way in ("same", "opposite"):
         expected = report if way == as_built else with_idler
         if way == "opposite":
             expected = expected.replace("alone, with no gears", "alone, reversed and with no gears")
-        assert run(box, ratio, "--turn", way) == expected, f"{box} {ratio}"
+        assert report_for_box(box, ratio, "--turn", way) == expected, f"{box} {ratio}"
 
 
 for _ in range(200):
@@ -109,11 +101,11 @@ for _ in range(200):
     box = [(rng.randint(low, high), rng.choice(pitches)) for _ in range(rng.randint(6, 10))]
     sizes = [teeth for teeth, _ in box]
     ratio = Fraction(prod(rng.choices(sizes, k=3)), prod(rng.choices(sizes, k=3)))
-    report = run(box, ratio)
-    assert pairs_in(report) == plain_winner(box, ratio), f"{box} {ratio}\n{report}"
+    report = report_for_box(box, ratio)
+    assert report.pairs == plain_winner(box, ratio), f"{box} {ratio}\n{report}"
     counts = Counter(pitch for _, pitch in box)
     alone = [word(*gear) for gear in sorted(box, key=lambda gear: gear[1]) if counts[gear[1]] == 1]
-    assert re.findall(r"Alone +(\S+)", report) == alone, f"{box}\n{report}"
+    assert report.alone == alone, f"{box}\n{report}"
     check_turning(box, ratio, report)
 
 RATIOS = [Fraction(text) for text in ["708.734136", "1.00000001", "2.0000000001", "1/50000"]]
@@ -131,17 +123,20 @@ def divided(gears, pitches):
 for gears, pitches in [(40, count) for count in range(1, 40)] + [(200, 3), (200, 100)]:
     for box in divided(gears, pitches):
         for ratio in RATIOS:
-            report = run(box, ratio)
-            assert report == run(box, ratio) and owns(box, pairs_in(report)), f"{box}\n{report}"
+            report = report_for_box(box, ratio)
+            assert report == report_for_box(box, ratio), f"{box}\n{report}"
+            assert owns(box, report.pairs), f"{box}\n{report}"
             if gears == 40 and pitches in (10, 20):
-                assert error(pairs_in(report), ratio) == smallest_error(box, ratio), f"{box}"
+                assert error(report.pairs, ratio) == smallest_error(box, ratio), f"{box}"
 
 # The largest boxes: every size in three pitches, and a great many gears that are alone.
 every_size = [(teeth, pitch) for teeth in range(1, 1626) for pitch in "abc"]
-assert "Ratio   3738205427:1189907744 " in run(every_size, Fraction("3.14159265358979"))
-report = run([(8, f"p{at}") for at in range(100_000)] + [(10, ""), (20, "")], Fraction(2))
-assert pairs_in(report) == [(10, 20, "")] and report.count("Alone") == 100_000
+report = report_for_box(every_size, Fraction("3.14159265358979"))
+assert report.ratio == (3738205427, 1189907744)
+loners = [(8, f"p{at}") for at in range(100_000)]
+report = report_for_box(loners + [(10, ""), (20, "")], Fraction(2))
+assert report.pairs == [(10, 20, "")] and len(report.alone) == 100_000
 
 # An idler is found in time among a great many copies.
 copies = every_size * 40
-check_turning(copies, Fraction(5_000_000), run(copies, Fraction(5_000_000)))
+check_turning(copies, Fraction(5_000_000), report_for_box(copies, Fraction(5_000_000)))

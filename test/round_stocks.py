@@ -1,34 +1,23 @@
 #!/usr/bin/env python3
 """Times the built program on stocks of round sizes in several pitches, where most trains tie."""
-import os
 import random
-import re
-import resource
-import subprocess
 from bisect import bisect_right
 from fractions import Fraction
 from itertools import combinations_with_replacement
 from math import prod
 
+from harness import report_for, times_for
+
 ROUND = [teeth for teeth in range(8, 501) if 210**9 % teeth == 0]  # no prime factor above 7
 COMMON = [teeth for teeth in ROUND if 10 <= teeth <= 120 and teeth not in (27, 49, 81, 98)]
 
 
-def run(drawers, motor, period, seconds, first_pitch=1):
-    """Returns the report. The limit is on processor time, as other scripts run beside this one."""
+def report_for_stock(drawers, motor, period, seconds, first_pitch=1):
+    """The limit is on processor time, as other scripts run beside this one."""
     with open("stock.txt", "w") as file:
         for number, sizes in enumerate(drawers, first_pitch):
             print(f"@p{number}", *sizes, file=file)
-    done = subprocess.run(
-        [os.environ["PROGRAM"], "-m", motor, "-p", period, "-b", "stock.txt"],
-        capture_output=True,
-        text=True,
-        preexec_fn=lambda: resource.setrlimit(resource.RLIMIT_CPU, (seconds, seconds)),
-    )
-    context = f"-m {motor} -p {period} on {len(drawers)} pitches"
-    assert done.returncode >= 0, f"{context} was killed, with a limit of {seconds} s"
-    assert done.returncode == 0, f"{context}: {done.stderr}"
-    return done.stdout
+    return report_for(motor, period, "-b", "stock.txt", cpu_seconds=seconds)
 
 
 HALF_SPEED = """\
@@ -38,7 +27,7 @@ Wanted  1d per turn
 Actual  1d 3.456s per turn
 Drift   3.456s slow per turn (0.004%)
 """
-assert run([COMMON] * 20, "0.08333rph", "1d", 10) == HALF_SPEED
+assert report_for_stock([COMMON] * 20, "0.08333rph", "1d", 10) == HALF_SPEED
 
 WEEK_TO_MOON = """\
 Pair 1  32-tooth gear on the motor drives 135-tooth gear on the ornament (pitch p0)
@@ -48,7 +37,7 @@ Actual  29d 12h 45m per turn
 Drift   57.11s slow per turn (0.00224%)
 """
 for pitches in (4, 8):
-    assert run([ROUND] * pitches, "1w", "moon", 10, first_pitch=0) == WEEK_TO_MOON
+    assert report_for_stock([ROUND] * pitches, "1w", "moon", 10, first_pitch=0) == WEEK_TO_MOON
 
 HALF_DAY_TO_MOON = """\
 Pair 1  8-tooth gear on the motor drives 60-tooth gear on shaft 1 (pitch p0)
@@ -58,7 +47,7 @@ Wanted  29d 12h 44m 2.89s per turn
 Actual  29d 12h 45m per turn
 Drift   57.11s slow per turn (0.00224%)
 """
-assert run([ROUND] * 8, "12h", "moon", 10, first_pitch=0) == HALF_DAY_TO_MOON
+assert report_for_stock([ROUND] * 8, "12h", "moon", 10, first_pitch=0) == HALF_DAY_TO_MOON
 
 # The common sizes that each of 18 pitches lacks.
 MISSING = [
@@ -82,7 +71,7 @@ MISSING = [
     [21, 35, 36, 40, 42, 60, 64, 100, 105],
 ]
 uneven = [[teeth for teeth in COMMON if teeth not in missing] for missing in MISSING]
-assert run(uneven, "0.08333rph", "1d", 10) == HALF_SPEED
+assert report_for_stock(uneven, "0.08333rph", "1d", 10) == HALF_SPEED
 
 rng = random.Random(1)
 
@@ -115,6 +104,6 @@ for sizes in [COMMON, ROUND, [teeth for teeth in ROUND if 30**9 % teeth == 0], r
         ratio = any_ratio(drawers, pairs)
         hair = Fraction(rng.choice([-1, 1]), 10 ** rng.randint(5, 11))
         for wanted in (ratio, ratio * (1 + hair), (ratio + next_ratio(sizes, ratio)) / 2):
-            report = run(drawers, f"{wanted.denominator}s", f"{wanted.numerator}s", 3)
-            shown = Fraction(*map(int, re.search(r"Ratio +(\d+):(\d+)", report).groups()))
+            report = report_for_stock(drawers, *times_for(wanted), 3)
+            shown = Fraction(*report.ratio)
             assert abs(shown - wanted) <= abs(ratio - wanted), f"{wanted}\n{report}"

@@ -3,10 +3,9 @@
 
 The expected trains came from the sweep over every sorted side, before there was any other search.
 """
-import os
 import random
-import re
-import subprocess
+
+from harness import report_for
 
 # Only random() is sure to give the same numbers in every version of Python.
 draw = random.Random(1).random
@@ -27,7 +26,5 @@ EXPECTED = {
 }
 
 for (period, motor), expected in EXPECTED.items():
-    command = [os.environ["PROGRAM"], "-m", motor, "-p", period, *map(str, box)]
-    report = subprocess.run(command, capture_output=True, text=True, check=True, timeout=30).stdout
-    gears = [int(teeth) for teeth in re.findall(r"(\d+)-tooth", report)]
-    assert (gears[::2], gears[1::2]) == expected, f"{period} at {motor}:\n{report}"
+    report = report_for(motor, period, *box, seconds=30)
+    assert (report.drivers, report.driven) == expected, f"{period} at {motor}:\n{report}"
