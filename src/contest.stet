@@ -42,6 +42,12 @@ pub fn Contest.new(take drawers: Drawers, wanted: Ratio) -> Contest {
   Contest { stock: drawers.pooled(), drawers, wanted, leader: none }
 }
 
+pub fn Contest.stock_in(self, drawer: Size) -> read Stock {
+  require drawer < @drawers.all.size
+
+  @drawers.all[drawer].stock
+}
+
 // Makes the train the leader if it's better by exact arithmetic, and the box has its gears in
 // pairs that mesh. Returns whether it did.
 pub fn Contest.enter(edit self, train: Train) -> Bool {
