@@ -105,7 +105,8 @@ fn scaled(number: u32, over: u32, under: u32) -> u32 {
 // Each mask has a bit for each train of a block.
 pub data Verdicts { too_fast: u16, too_slow: u16 }
 
-pub inline fn Verdicts.promising(self) -> u16 { ~(@too_fast | @too_slow) }
+// The trains that pass. The sweep only needs to know where they start and end.
+fn Verdicts.promising(self) -> u16 { ~(@too_fast | @too_slow) }
 
 // Screens the trains that pair these drivers with each of a block of driven sides. This becomes
 // vector code where it's inlined into a `simd fn`.

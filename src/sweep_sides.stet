@@ -1,19 +1,19 @@
-// The sweep's innermost job, which is to try one list of sides against another.
+// Tries one list of sides against another.
+//
+// Picture a grid of trains, with a row for each side of drivers and a column for each driven side,
+// both in order of product. Along a row, the trains go from too fast, through promising, to too
+// slow. A column that's too fast in one row stays so in the rows below, whose drivers are larger.
+// So each row is screened from where the last stopped being too fast, which takes about a block.
 must only panic explicitly
 
 import masks
 import ./contest { Contest }
 import ./screen { Band, block_size }
 import ./stock { are_rising, is_by_product }
-import ./ties { enter_runs, run_at }
-import ./train { Pairs, Side, Train }
+import ./ties { enter_by_runs, run_at }
+import ./train { Pairs, Product, Side, Train }
 
 // Tries each of the first sides as the drivers, with each of the second as the driven gears.
-//
-// The sides are in order of product, so for one set of drivers the trains run from too fast,
-// through promising, to too slow. Driven gears that are too fast stay so for the larger drivers
-// that follow. That leaves about one block to screen for each set of drivers. Sides that share a
-// product keep the same time, so each run of them is taken as one.
 pub simd fn sweep_sides(edit contest: Contest, all_drivers: [Side], all_driven: [Side]) {
   proved require is_by_product(all_drivers) and is_by_product(all_driven)
   proved require any pairs: Pairs {
@@ -33,79 +33,73 @@ pub simd fn sweep_sides(edit contest: Contest, all_drivers: [Side], all_driven: 
     every i in 0..j { products[i] <= products[j] }
   }
 
-  // Finding a run of drivers takes time, so it's only done once one of their trains is promising.
-  var band = band_of(contest), start: Size = 0, next_row: Size = 0
-  for row, drivers in all_drivers {
-    invariant are_beyond(contest, all_drivers, all_driven, start, max(row, next_row), 0, 0)
+  var band = band_of(contest), row: Size = 0, first_column: Size = 0
+  while row < all_drivers.size and first_column < all_driven.size {
+    invariant contest.follows(old contest) and keeps_challengers(band, contest)
 
-    if row < next_row { continue }
-    spec run_end = row + run_at(all_drivers, row).size
-    var at = start
-    while at < all_driven.size {
-      invariant contest.follows(old contest) and keeps_challengers(band, contest)
-      invariant are_beyond(contest, all_drivers, all_driven, start, row, run_end, at)
-      invariant next_row <= run_end
-
-      prove products[at..at + block_size].is_sorted()
-      verdicts = band.screen(drivers.product(), products[at..at + block_size])
-      if verdicts.too_fast != 0 { start = at + verdicts.too_fast.count_ones() }
-
-      spec before = contest
-      var promising = u64(verdicts.promising()), untried = at
-      while promising != 0 {
-        invariant contest.follows(before) and keeps_challengers(band, contest)
-        invariant untried >= at and next_row <= run_end
-        invariant are_beyond(contest, all_drivers, all_driven, start, row, run_end, untried)
-        invariant every i in row..run_end {
-          every j in at..min(at + block_size, all_driven.size) {
-            if contest.has_challenger(Train { drivers: all_drivers[i], driven: all_driven[j] }) {
-              has_bit(promising, j - at)
-            }
-          }
-        }
-
-        column = at + masks.first_set_bit(promising)
-        if column >= all_driven.size { break }
-        if column >= untried {
-          prove are_beyond(contest, all_drivers, all_driven, start, row, run_end, column)
-          rows = run_at(all_drivers, row)
-          columns = run_at(all_driven, column)
-          if enter_runs(edit contest, rows, columns) { band = band_of(contest) }
-          (next_row, untried) = (row + rows.size, column + columns.size)
-
-          // The two runs cover these rows and columns, so no challenger is left in them.
-          prove every i in row..run_end { rows.has(all_drivers[i]) }
-          prove every j in column..untried { columns.has(all_driven[j]) }
-        }
-
-        promising = masks.clear_first_set_bit(promising)
+    // No challenger is left above this row, or before the first column.
+    invariant every i, drivers in all_drivers {
+      every j, driven in all_driven {
+        if contest.has_challenger(Train { drivers, driven }) { i >= row and j >= first_column }
       }
-
-      if verdicts.too_slow != 0 { break }
-      at = max(at + block_size, untried)
     }
+
+    promising = screen_row(band, all_drivers[row].product(), products, first_column)
+    first_column = promising.start
+    if promising.is_empty() {
+      row += 1
+      continue
+    }
+
+    // The rows that share this one's product have the same promising columns, so they're all tried
+    // now. Finding them takes time, which is why it's left until there's something to try.
+    rows = run_at(all_drivers, row)
+    columns = all_driven[promising.start..promising.end]
+    if enter_by_runs(edit contest, rows, columns) { band = band_of(contest) }
+    row += rows.size
   }
 }
 
-// Picture a row for each side of drivers, and a column for each driven side. This says that no
-// challenger is in a column before `start` or a row before `row`, and that none in the rows from
-// there to `run_end` is before this column.
-spec fn are_beyond(
-  contest: Contest,
-  all_drivers: [Side],
-  all_driven: [Side],
-  start: Int,
-  row: Int,
-  run_end: Int,
-  column: Int,
-) -> Bool {
-  every i, drivers in all_drivers {
-    every j, driven in all_driven {
-      if contest.has_challenger(Train { drivers, driven }) {
-        j >= start and i >= row and (i >= run_end or j >= column)
-      }
+// The columns from `start` up to `end`, which isn't included.
+data Columns { start: Size, end: Size }
+
+inline fn Columns.is_empty(self) -> Bool { @start >= @end }
+
+// Returns the promising columns of the row whose drivers have this product, from the first column
+// on. `products` has each column's product, and then a block of padding.
+inline fn screen_row(band: Band, drivers: Product, products: [Product], first: Size) -> Columns {
+  require products.size >= block_size
+  proved require every j in 0..products.size {
+    every i in 0..j { products[i] <= products[j] }
+  }
+
+  claim result.start <= max(first, products.size) and result.end <= products.size - block_size
+
+  // The columns before them are too fast, in this row and in every later one.
+  claim every column, driven in products {
+    every larger: Product {
+      if first <= column < result.start and larger >= drivers { not band.admits(larger, driven) }
     }
   }
+
+  // The columns after them are too slow.
+  claim every column, driven in products[..products.size - block_size] {
+    if column >= result.end { not band.admits(drivers, driven) }
+  }
+
+  count = products.size - block_size
+  var start = first, at = first
+  while at < count {
+    verdicts = band.screen(drivers, products[at..at + block_size])
+    if verdicts.too_fast != 0 { start = at + verdicts.too_fast.count_ones() }
+    if verdicts.too_slow != 0 {
+      return Columns { start, end: min(at + masks.first_set_bit(verdicts.too_slow), count) }
+    }
+
+    at += block_size
+  }
+
+  Columns { start, end: count }
 }
 
 spec fn keeps_challengers(band: Band, contest: Contest) -> Bool {

@@ -7,6 +7,7 @@ import ./contest { Contest }
 import ./stock { are_rising }
 import ./train { Pairs, Side, Train, better_is_transitive, is_better, simpler_sides_are_no_worse }
 
+// A run is one or more sides that share a product.
 pub spec fn is_run(sides: [Side]) -> Bool {
   sides.size > 0 and every side in sides { side.product() == sides[0].product() }
 }
@@ -23,9 +24,29 @@ pub inline fn run_at(sides: [Side], start: Size) -> [Side] {
   sides[start..end]
 }
 
+// Enters each train that could win, of those with drivers from this run and any of these driven
+// sides, which it takes a run at a time. Returns whether the leader changed.
+pub inline fn enter_by_runs(edit contest: Contest, run: [Side], all_driven: [Side]) -> Bool {
+  proved require is_run(run)
+  proved require any pairs: Pairs { are_rising(run, pairs) and are_rising(all_driven, pairs) }
+  claim contest.follows(old contest)
+  claim every train: Train {
+    if run.has(train.drivers) and all_driven.has(train.driven) { not contest.has_challenger(train) }
+  }
+
+  var has_new_leader = false, done: Size = 0
+  while done < all_driven.size {
+    driven = run_at(all_driven, done)
+    if enter_runs(edit contest, run, driven) { has_new_leader = true }
+    done += driven.size
+  }
+
+  has_new_leader
+}
+
 // Enters each train that could win, of those with a side from each run. Returns whether the leader
 // changed.
-pub inline fn enter_runs(edit contest: Contest, all_drivers: [Side], all_driven: [Side]) -> Bool {
+inline fn enter_runs(edit contest: Contest, all_drivers: [Side], all_driven: [Side]) -> Bool {
   proved require is_run(all_drivers) and is_run(all_driven)
   proved require any pairs: Pairs {
     are_rising(all_drivers, pairs) and are_rising(all_driven, pairs)
