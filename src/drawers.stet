@@ -1,11 +1,10 @@
 // The box sorted by pitch, and the ways in which a train's tooth counts can be made to mesh.
 must only panic explicitly
 
-import ./gear {
-  Gear, Pair, Pitch, by_driver, copies_in, count_of_pitch, is_in_box, pitches_in, rank_of,
-  sorted_teeth, teeth_are_counted, teeth_by_pitch, teeth_in,
-}
+import ./gear { Gear, Pitch, count_of_pitch, pitches_in, teeth_by_pitch }
+import ./pairs { Pair, copies_in, is_in_box, rank_of, sorted_teeth, teeth_are_counted, teeth_in }
 import ./stock { Stock }
+import ./swaps { by_driver }
 import ./train { Side, Teeth, Train }
 
 // All the gears of one pitch.

@@ -1,6 +1,7 @@
 import sim
 import ./drawers { Drawers }
-import ./gear { Gear, Pair }
+import ./gear { Gear }
+import ./pairs { Pair }
 import ./train { Side, Teeth, Train }
 
 pub fn train_of(drivers: [Teeth], driven: [Teeth]) -> Train {

@@ -6,8 +6,9 @@ must only panic explicitly
 import cli
 import io
 import system
+import ./alone { alone_in }
 import ./fraction { Fraction }
-import ./gear { Gear, alone_in }
+import ./gear { Gear }
 import ./period
 import ./report
 import ./search

@@ -3,7 +3,9 @@
 must only panic explicitly
 
 import ./drawers { Drawers }
-import ./gear { Gear, Pair, copies_in, sorted_teeth, three_can_swap, two_can_swap }
+import ./gear { Gear }
+import ./pairs { Pair, copies_in, sorted_teeth }
+import ./swaps { three_can_swap, two_can_swap }
 import ./train { Side, Teeth, Train }
 
 // Whether one drawer has this whole side.

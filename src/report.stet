@@ -3,7 +3,8 @@ must only panic explicitly
 
 import big { Integer }
 import ./fraction { Fraction, power_of_ten }
-import ./gear { Gear, Pair, Pitch, teeth_in }
+import ./gear { Gear, Pitch }
+import ./pairs { Pair, teeth_in }
 import ./train { Train, max_pairs }
 import ./turning { Idler, Reversal, Way, way_after }
 

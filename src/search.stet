@@ -3,10 +3,8 @@ must only panic explicitly
 
 import ./contest { Contest }
 import ./drawers { Drawers }
-import ./gear {
-  Gear, Pair, Pitch, count_of_pitch, is_in_box, rank_of, rising_drivers_stay, sorted_teeth,
-  teeth_in,
-}
+import ./gear { Gear, Pitch, count_of_pitch }
+import ./pairs { Pair, is_in_box, rank_of, rising_drivers_stay, sorted_teeth, teeth_in }
 import ./sieve { sieve }
 import ./stock { Stock }
 import ./sweep { sweep }

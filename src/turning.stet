@@ -1,7 +1,8 @@
 // Which way the ornament turns, and what to do if that's the wrong way.
 must only panic explicitly
 
-import ./gear { Gear, Pair, Pitch, copies_in }
+import ./gear { Gear, Pitch }
+import ./pairs { Pair, copies_in }
 import ./train { Teeth, max_pairs }
 
 // How the ornament turns, compared with the motor as it runs now.
