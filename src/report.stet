@@ -19,13 +19,8 @@ pub fn describe(
 ) -> Text {
   require pairs.size <= max_pairs, reversal.fits(pairs)
 
-  // The drift that's shown is that of the train that's shown.
-  claim result.starts_with(pair_lines(pairs))
-  claim result.contains(
-    "Drift   {drift_text(timing_of(teeth_in(pairs), motor, wanted).drift, wanted)}\n"
-  )
-
-  // The reversal only affects the Idler line, and the way only affects the note.
+  // The drift that's shown is that of the train that's shown. The reversal only affects the Idler
+  // line, and the way only affects the note.
   spec exact = timing_of(teeth_in(pairs), motor, wanted)
   claim result
     == pair_lines(pairs)

@@ -17,14 +17,10 @@ spec fn is_candidate(gears: [Gear], pairs: [Pair]) -> Bool {
 
 // Returns none if no two gears in the box mesh.
 pub fn best_train(gears: [Gear], wanted: Ratio) -> List<Pair>? {
-  claim if result is some(found) {
-    every gear: Gear {
-      found.sum(pair => pair.copies_of(gear)) <= gears.count(owned => owned == gear)
-    }
-  }
-
-  // A box with two gears of one pitch gets a train of one to three pairs.
+  // A box with two gears of one pitch gets a train.
   claim (result is not none) == any pitch: Pitch { count_of_pitch(gears, pitch) >= 2 }
+
+  // It has one to three pairs, and the box has each gear, in that pitch and that many times.
   claim if result is some(found) { is_candidate(gears, found) }
 
   // No train in the box keeps better time, in whatever order its pairs are.

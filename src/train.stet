@@ -313,8 +313,6 @@ proof fn errors_are_ordered(a: Train, b: Train, c: Train, wanted: Ratio) {
 
 // Returns whether this train should win over the other. The smaller timing error always does.
 pub fn Train.beats(self, other: Train, wanted: Ratio) -> Bool {
-  claim if is_closer(self, other, wanted) { result }
-  claim if is_closer(other, self, wanted) { not result }
   claim result == is_better(self, other, wanted)
 
   own = wanted.gap(@drivers.product(), @driven.product()) * other.drivers.product()
