@@ -1,13 +1,15 @@
 // The box sorted by pitch, and the ways in which a train's tooth counts can be made to mesh.
 must only panic explicitly
 
-import ./gear { Gear, Pitch, count_of_pitch, pitches_in, teeth_by_pitch }
+import ./gear { Gear, Pitch, count_of_gear, count_of_pitch, pitches_in, teeth_by_pitch }
 import ./pairs { Pair, copies_in, is_in_box, rank_of, sorted_teeth, teeth_are_counted, teeth_in }
 import ./stock { Stock }
 import ./swaps { by_driver }
 import ./train { Side, Teeth, Train }
 
-// All the gears of one pitch.
+// All the gears of one pitch, which are kept in two forms. The searches use `stock`, which says at
+// once how many there are of a size. `teeth` is the plain list that it was made from, so that
+// `pooled` only has to join the drawers' lists, and a proof can pick two gears from one.
 pub type Drawer { pub readonly pitch: Pitch, pub readonly stock: Stock, teeth: List<Teeth> }
   claim @teeth.size >= 2
   claim every size: Teeth { @stock.copies[size] == @teeth.count(gear => gear == size) }
@@ -46,16 +48,16 @@ pub spec fn Drawers.copies_at(self, place: Int, size: Teeth) -> Int {
   if 0 <= place < @all.size { @all[place].stock.copies[size] } else { 0 }
 }
 
-pub fn Drawers.new(gears: [Gear]) -> Drawers {
-  claim every gear: Gear {
-    result.copies_of(gear)
-      == if count_of_pitch(gears, gear.pitch) >= 2 {
-        gears.count(owned => owned == gear)
-      } else {
-        0
-      }
+// Whether the drawers have just this box's gears, apart from those that are alone.
+pub spec fn Drawers.are_filled_from(self, gears: [Gear]) -> Bool {
+  every gear: Gear {
+    @copies_of(gear)
+      == if count_of_pitch(gears, gear.pitch) >= 2 { count_of_gear(gears, gear) } else { 0 }
   }
+}
 
+pub fn Drawers.new(gears: [Gear]) -> Drawers {
+  claim result.are_filled_from(gears)
   claim result.all.is_empty() == every pitch: Pitch { count_of_pitch(gears, pitch) < 2 }
 
   by_pitch = teeth_by_pitch(gears)
@@ -83,15 +85,7 @@ pub fn Drawers.new(gears: [Gear]) -> Drawers {
 
 // Leaving out the gears that are alone loses no train.
 pub proof fn Drawers.holds_the_box(self, gears: [Gear], pairs: [Pair]) {
-  require every gear: Gear {
-    @copies_of(gear)
-      == if count_of_pitch(gears, gear.pitch) >= 2 {
-        gears.count(owned => owned == gear)
-      } else {
-        0
-      }
-  }
-
+  require @are_filled_from(gears)
   claim @holds(pairs) == is_in_box(gears, pairs)
 
   prove every pair in pairs {
@@ -99,8 +93,8 @@ pub proof fn Drawers.holds_the_box(self, gears: [Gear], pairs: [Pair]) {
   } by {
     driver = Gear { teeth: pair.driver, pitch: pair.pitch }
     driven = Gear { teeth: pair.driven, pitch: pair.pitch }
-    prove gears.count(owned => owned == driver) >= 1 + Int(driver == driven)
-    prove gears.count(owned => owned == driven) >= 1
+    prove count_of_gear(gears, driver) >= 1 + Int(driver == driven)
+    prove count_of_gear(gears, driven) >= 1
   }
 }
 

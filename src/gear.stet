@@ -8,6 +8,9 @@ pub type Pitch = Text
 
 pub data Gear { teeth: Teeth, pitch: Pitch }
 
+// How many of this gear the box has, with the same teeth and pitch.
+pub spec fn count_of_gear(gears: [Gear], gear: Gear) -> Int { gears.count(owned => owned == gear) }
+
 pub spec fn count_of_pitch(gears: [Gear], pitch: Pitch) -> Int {
   gears.count(gear => gear.pitch == pitch)
 }
@@ -27,7 +30,7 @@ pub fn teeth_by_pitch(gears: [Gear]) -> Map<Pitch, List<Teeth>> {
   }
 
   claim every gear: Gear {
-    gears.count(owned => owned == gear)
+    count_of_gear(gears, gear)
       == if result.get(gear.pitch) is some(teeth) {
         teeth.count(size => size == gear.teeth)
       } else {

@@ -1,7 +1,7 @@
 // Pairs of gears that mesh, which are what the report shows, and how they relate to a Train.
 must only panic explicitly
 
-import ./gear { Gear, Pitch }
+import ./gear { Gear, Pitch, count_of_gear }
 import ./train { Side, Teeth, Train, max_pairs }
 
 // Both gears have the one pitch, so a pair always meshes.
@@ -42,14 +42,13 @@ pub spec fn rank_of(pairs: [Pair]) -> (List<Teeth>, List<Pitch>) {
   (pairs.map(pair => pair.driven), pairs.map(pair => pair.pitch))
 }
 
+// How many of this gear the pairs use.
+pub spec fn copies_in(pairs: [Pair], gear: Gear) -> Int { pairs.sum(pair => pair.copies_of(gear)) }
+
 // Whether these are one to three pairs, and the box has a gear for each place in them.
 pub spec fn is_in_box(gears: [Gear], pairs: [Pair]) -> Bool {
-  1 <= pairs.size <= 3 and every gear: Gear {
-    pairs.sum(pair => pair.copies_of(gear)) <= gears.count(owned => owned == gear)
-  }
+  1 <= pairs.size <= 3 and every gear: Gear { copies_in(pairs, gear) <= count_of_gear(gears, gear) }
 }
-
-pub spec fn copies_in(pairs: [Pair], gear: Gear) -> Int { pairs.sum(pair => pair.copies_of(gear)) }
 
 pub proof fn rising_drivers_stay(pairs: [Pair]) {
   require 1 <= pairs.size <= max_pairs, teeth_in(pairs).drivers.is_rising()

@@ -1,7 +1,7 @@
 // Which way the ornament turns, and what to do if that's the wrong way.
 must only panic explicitly
 
-import ./gear { Gear, Pitch }
+import ./gear { Gear, Pitch, count_of_gear }
 import ./pairs { Pair, copies_in }
 import ./train { Teeth, max_pairs }
 
@@ -36,7 +36,7 @@ spec fn Way.reversed(self) -> Way {
 
 // Whether the box has a copy of this gear that the pairs don't use.
 spec fn is_spare(gears: [Gear], pairs: [Pair], gear: Gear) -> Bool {
-  copies_in(pairs, gear) < gears.count(owned => owned == gear)
+  copies_in(pairs, gear) < count_of_gear(gears, gear)
 }
 
 // Returns what has to be done for these pairs to turn the ornament this way, if one was asked for.
