@@ -7,31 +7,33 @@ import ./train { Ratio, Train, better_is_transitive, is_better }
 
 pub type Contest {
   pub readonly drawers: Drawers,
-  pub readonly stock: Stock,  // the same gears, without their pitches
+  pub readonly pooled: Stock,  // all the drawers' gears, without their pitches
   pub readonly wanted: Ratio,
   pub readonly leader: Train?,
 }
-  claim if @leader is some(train) { @can_build(train) }
+  claim if @leader is some(train) { @is_eligible(train) }
   claim if @leader is some(train) { train.is_whole() and train.is_rising() }
 
-pub spec fn Contest.can_build(self, train: Train) -> Bool {
-  @stock.can_build(train) and @drawers.can_mesh(train)
+// Whether the box has this train's gears, in pairs that mesh. The pooled stock has every such
+// train, but that's spelled out for the sieve's proofs, which know nothing of the drawers.
+pub spec fn Contest.is_eligible(self, train: Train) -> Bool {
+  @pooled.has_train(train) and @drawers.can_mesh(train)
 }
 
-// Whether the box can build this train, and it's better than the leader. A search has found the
-// winner once there's no such train.
+// Whether this train is eligible, and better than the leader. A search has found the winner
+// once there's no such train.
 pub spec fn Contest.has_challenger(self, train: Train) -> Bool {
   opaque
   train.is_whole()
     and train.is_rising()
-    and @can_build(train)
+    and @is_eligible(train)
     and if @leader is some(leader) { is_better(train, leader, @wanted) }
 }
 
 // Whether this is the same contest as an earlier one, with a leader that's at least as good.
 pub spec fn Contest.follows(self, earlier: Contest) -> Bool {
   @drawers == earlier.drawers
-    and @stock == earlier.stock
+    and @pooled == earlier.pooled
     and @wanted == earlier.wanted
     and every train: Train {
       if @has_challenger(train) { earlier.has_challenger(train) }
@@ -39,9 +41,10 @@ pub spec fn Contest.follows(self, earlier: Contest) -> Bool {
 }
 
 pub fn Contest.new(take drawers: Drawers, wanted: Ratio) -> Contest {
-  Contest { stock: drawers.pooled(), drawers, wanted, leader: none }
+  Contest { pooled: drawers.pooled(), drawers, wanted, leader: none }
 }
 
+// Returns the tooth counts of the drawer at this place.
 pub fn Contest.stock_in(self, drawer: Size) -> read Stock {
   require drawer < @drawers.all.size
 
@@ -54,14 +57,17 @@ pub fn Contest.enter(edit self, train: Train) -> Bool {
   proved require train.is_whole() and train.is_rising()
   claim if result { @leader == train } else { self == old self }
   claim if old @leader is some(before) { not result or is_better(train, before, @wanted) }
-  claim if @can_build(train) {
+  claim if @is_eligible(train) {
     @leader is some(leader) and not is_better(train, leader, @wanted)
   }
 
   claim @follows(old self) and not @has_challenger(train)
 
   if @leader is some(leader) and not train.beats(leader, @wanted) { return false }
-  if not @stock.can_build(train) or not @drawers.can_build(train) { return false }
+
+  // The drawers alone would give the same answer, but may have to look through every pitch for each
+  // order of the gears. The pooled stock rules out a train that lacks a copy in a few lookups.
+  if not @pooled.has_train(train) or not @drawers.check_can_mesh(train) { return false }
   proof if @leader is some(before) {
     prove every other: Train {
       if is_better(other, train, @wanted) { is_better(other, before, @wanted) }

@@ -1,4 +1,7 @@
 // The box sorted by pitch, and the ways in which a train's tooth counts can be made to mesh.
+//
+// The drawers *hold* pairs, which have their pitches, and *can mesh* a train, which has none yet.
+// Those are terms for claims, and the function that works each one out starts with `check_`.
 must only panic explicitly
 
 import ./gear { Gear, Pitch, count_of_gear, count_of_pitch, pitches_in, teeth_by_pitch }
@@ -105,7 +108,7 @@ pub proof fn Drawers.can_mesh_a_train(self) {
   prove every pairs: List<Pair> {
     if @holds(pairs) { @all.size > 0 }
   } by {
-    @has_each_pair(pairs, 0)
+    @holds_each_pair(pairs, 0)
   }
 
   if @all.first() is some(drawer) {
@@ -125,7 +128,7 @@ spec fn Drawers.copies_among(self, places: (Int, Int, Int), end: Int, size: Teet
 // Returns all of their gears together, as if any two could mesh.
 pub fn Drawers.pooled(self) -> Stock {
   claim every train: Train {
-    if @can_mesh(train) { result.can_build(train) }
+    if @can_mesh(train) { result.has_train(train) }
   }
 
   var teeth = List<Teeth>()
@@ -183,35 +186,36 @@ pub fn Drawers.copies_of(self, gear: Gear) -> Size {
 }
 
 // Returns whether there are gears for all of these pairs at once.
-fn Drawers.has(self, pairs: [Pair]) -> Bool {
+fn Drawers.check_holds(self, pairs: [Pair]) -> Bool {
   require 1 <= pairs.size <= 3
   claim result == @holds(pairs)
 
   pairs.all(pair => {
-    @has_enough(pairs, Gear { teeth: pair.driver, pitch: pair.pitch })
-      and @has_enough(pairs, Gear { teeth: pair.driven, pitch: pair.pitch })
+    @holds_enough(pairs, Gear { teeth: pair.driver, pitch: pair.pitch })
+      and @holds_enough(pairs, Gear { teeth: pair.driven, pitch: pair.pitch })
   })
 }
 
-fn Drawers.has_enough(self, pairs: [Pair], gear: Gear) -> Bool {
+fn Drawers.holds_enough(self, pairs: [Pair], gear: Gear) -> Bool {
   require pairs.size <= 3
 
   pairs.sum(pair => pair.copies_of(gear)) <= @copies_of(gear)
 }
 
 // Returns whether the box has this train's tooth counts in pairs that mesh.
-pub fn Drawers.can_build(self, train: Train) -> Bool {
+pub fn Drawers.check_can_mesh(self, train: Train) -> Bool {
   proved require train.is_whole() and train.is_rising()
   claim result == @can_mesh(train)
 
+  // With one drawer any two gears mesh, so counting them is enough, and saves making up pairs.
   [only] = @all else return @arrange(train) is not none
   proof @one_pitch_meshes(train)
-  only.stock.can_build(train)
+  only.stock.has_train(train)
 }
 
 proof fn Drawers.one_pitch_meshes(self, train: Train) {
   require @all.size == 1, train.is_whole(), train.is_rising()
-  claim @all[0].stock.can_build(train) == @can_mesh(train)
+  claim @all[0].stock.has_train(train) == @can_mesh(train)
 
   prove every pairs: List<Pair>, size: Teeth {
     if @holds(pairs) {
@@ -228,7 +232,7 @@ proof fn Drawers.one_pitch_meshes(self, train: Train) {
   })
 
   prove teeth_in(pairs) == train and sorted_teeth(pairs) == train
-  prove if @all[0].stock.can_build(train) { @holds(pairs) }
+  prove if @all[0].stock.has_train(train) { @holds(pairs) }
 }
 
 // Whether the drawers hold these pairs, and they show this train with its drivers in order.
@@ -299,7 +303,7 @@ fn Drawers.choose_pitches(self, drivers: Side, driven: Side) -> List<Pair>? {
         }
       }
 
-      if not @has([first, second]) { continue }
+      if not @check_holds([first, second]) { continue }
       if drivers.size == 2 { return [first, second] }
       for k, third in thirds {
         invariant every other: List<Pair> {
@@ -308,7 +312,7 @@ fn Drawers.choose_pitches(self, drivers: Side, driven: Side) -> List<Pair>? {
           }
         }
 
-        if @has([first, second, third]) { return [first, second, third] }
+        if @check_holds([first, second, third]) { return [first, second, third] }
       }
     }
   }
@@ -343,12 +347,12 @@ fn Drawers.pairs_at(self, drivers: Side, driven: Side, at: Size) -> List<Pair> {
   var pairs = List<Pair>()
   for place, drawer in @all {
     invariant every pair in pairs {
-      pair.driver == a and pair.driven == b and @has_pair(pair) and @place_of(pair.pitch) < place
+      pair.driver == a and pair.driven == b and @holds_pair(pair) and @place_of(pair.pitch) < place
     }
 
     invariant every pitch: Pitch {
       pair = Pair { driver: a, driven: b, pitch }
-      if @has_pair(pair) and @place_of(pitch) < place { pairs.has(pair) }
+      if @holds_pair(pair) and @place_of(pitch) < place { pairs.has(pair) }
     }
 
     if drawer.stock.copies[a] > 0 and drawer.stock.copies[b] > Int(a == b) {
@@ -359,21 +363,22 @@ fn Drawers.pairs_at(self, drivers: Side, driven: Side, at: Size) -> List<Pair> {
   prove every other: List<Pair> {
     if @is_match(drivers, driven, other) { pairs.has(other[at]) }
   } by {
-    @has_each_pair(other, at)
+    @holds_each_pair(other, at)
   }
 
   pairs
 }
 
-pub spec fn Drawers.has_pair(self, pair: Pair) -> Bool {
+// Whether they hold this pair by itself, put in terms of its own drawer's counts.
+pub spec fn Drawers.holds_pair(self, pair: Pair) -> Bool {
   place = @place_of(pair.pitch)
   @copies_at(place, pair.driver) > 0
     and @copies_at(place, pair.driven) > Int(pair.driver == pair.driven)
 }
 
-pub proof fn Drawers.has_each_pair(self, pairs: [Pair], at: Int) {
+pub proof fn Drawers.holds_each_pair(self, pairs: [Pair], at: Int) {
   require @holds(pairs), 0 <= at < pairs.size
-  claim @has_pair(pairs[at])
+  claim @holds_pair(pairs[at])
 
   driver = Gear { teeth: pairs[at].driver, pitch: pairs[at].pitch }
   driven = Gear { teeth: pairs[at].driven, pitch: pairs[at].pitch }

@@ -1,9 +1,9 @@
-// Splits tooth products into the box's gears, so that sides can be found without listing them all.
+// Splits tooth products into a stock's gears, so that sides can be found without listing them all.
 must only panic explicitly
 
 import masks
 import ./budget { Budget }
-import ./stock { Stock, are_rising, is_rising }
+import ./stock { Stock, are_rising, is_strictly_rising }
 import ./train { Pairs, Side, Teeth, max_pairs, max_teeth, power }
 import ./window { Window }
 
@@ -13,7 +13,7 @@ pub type Factors {
   pub readonly sizes: List<Teeth>,  // each size once, smallest first
   blocks: List<Block>,
 } where sizes.size <= blocks.size * lanes
-  claim is_rising(@sizes)
+  claim is_strictly_rising(@sizes)
   claim every rank, size in @sizes { @blocks[rank / lanes].holds(rank % lanes, size) }
 
 // Some sizes, laid out for vector instructions. A reciprocal is (2^32 - 1) / size, rounded down.
@@ -27,7 +27,7 @@ spec fn Block.holds(self, lane: Int, size: Teeth) -> Bool {
 
 pub fn Factors.new(take sizes: List<Teeth>) -> Factors {
   require sizes.size <= max_teeth
-  proved require is_rising(sizes)
+  proved require is_strictly_rising(sizes)
   claim result.sizes == old sizes
 
   empty = Block { sizes: [1; lanes], reciprocals: [u32.max_value(); lanes] }
@@ -41,8 +41,8 @@ pub fn Factors.new(take sizes: List<Teeth>) -> Factors {
   Factors { sizes, blocks }
 }
 
-// Replaces `found` with each side of this many gears that the box can build, and whose product is
-// in the window.
+// Replaces `found` with each side of this many gears that the stock has, and whose product is in
+// the window.
 pub simd fn Factors.find_sides(
   self,
   stock: Stock,
@@ -74,9 +74,9 @@ pub simd fn Factors.find_sides(
   }
 }
 
-// Whether this side has been found, if the box can build it.
+// Whether this side has been found, if the stock has its gears.
 spec fn is_kept(stock: Stock, side: Side, found: [Side]) -> Bool {
-  not stock.has(side) or found.has(side)
+  not stock.has_side(side) or found.has(side)
 }
 
 // Whether these gears are in rising order, and none is smaller than this.
@@ -106,7 +106,7 @@ inline fn add_ones(
 
     budget.spend(1)
     side = larger.after(size)
-    if stock.has(side) { found.push(side) }
+    if stock.has_side(side) { found.push(side) }
   }
 }
 
@@ -180,7 +180,7 @@ inline fn Factors.add_threes(
     largest = Side.empty().after(size)
     @add_twos(stock, largest, window.divided_by(size), rank + 1, edit found, edit budget)
     prove every b: Teeth, a: Teeth {
-      if a <= b <= size and window.has(a * b * size) and stock.has(largest.after(b).after(a)) {
+      if a <= b <= size and window.has(a * b * size) and stock.has_side(largest.after(b).after(a)) {
         found.has(largest.after(b).after(a))
       }
     } by {

@@ -11,7 +11,7 @@ fn sides_in(gears: [Teeth], pairs: Pairs, window: Window, steps: Size = 1 << 40)
 
 fn gears_of(sides: [Side]) -> List<List<Teeth>> { sides.map(side => copy side.gears()).sorted() }
 
-test "a product is split in each way that the box has the gears for" {
+test "a product is split in each way that the stock has the gears for" {
   gears: List<Teeth> = [2, 2, 3, 4, 6, 9, 18]
   window = Window { low: 36, high: 36 }
   expect sides_in(gears, 1, window).is_empty()

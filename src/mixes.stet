@@ -10,7 +10,7 @@ import ./train { Side, Teeth, Train }
 
 // Whether one drawer has this whole side.
 pub spec fn is_from(drawers: Drawers, place: Int, side: Side) -> Bool {
-  0 <= place < drawers.all.size and side.is_rising() and drawers.all[place].stock.has(side)
+  0 <= place < drawers.all.size and side.is_rising() and drawers.all[place].stock.has_side(side)
 }
 
 pub spec fn is_one(drawers: Drawers, first: Int, side: Side) -> Bool {
@@ -116,7 +116,7 @@ proof fn one_is_mixed(drawers: Drawers, a: Pair) {
   require drawers.holds([a])
   claim has_a_mix(drawers, sorted_teeth([a]))
 
-  drawers.has_each_pair([a], 0)
+  drawers.holds_each_pair([a], 0)
   mix = Mix { first: Size(drawers.place_of(a.pitch)), second: 0, third: 0 }
   prove is_in_mix(drawers, mix, sorted_teeth([a]))
 }
@@ -126,8 +126,8 @@ proof fn two_are_mixed(drawers: Drawers, a: Pair, b: Pair) {
   claim has_a_mix(drawers, sorted_teeth([a, b]))
 
   (i, j) = (drawers.place_of(a.pitch), drawers.place_of(b.pitch))
-  drawers.has_each_pair([a, b], 0)
-  drawers.has_each_pair([a, b], 1)
+  drawers.holds_each_pair([a, b], 0)
+  drawers.holds_each_pair([a, b], 1)
   prove copies_in([a, b], Gear { teeth: b.driver, pitch: b.pitch })
     <= drawers.copies_at(j, b.driver)
   prove copies_in([a, b], Gear { teeth: b.driven, pitch: b.pitch })
@@ -147,9 +147,9 @@ proof fn three_are_mixed(drawers: Drawers, a: Pair, b: Pair, c: Pair) {
   claim has_a_mix(drawers, sorted_teeth([a, b, c]))
 
   pairs = [a, b, c]
-  drawers.has_each_pair(pairs, 0)
-  drawers.has_each_pair(pairs, 1)
-  drawers.has_each_pair(pairs, 2)
+  drawers.holds_each_pair(pairs, 0)
+  drawers.holds_each_pair(pairs, 1)
+  drawers.holds_each_pair(pairs, 2)
   prove copies_in(pairs, Gear { teeth: b.driver, pitch: b.pitch }) <= drawers.copies_at(j, b.driver)
   prove copies_in(pairs, Gear { teeth: b.driven, pitch: b.pitch }) <= drawers.copies_at(j, b.driven)
   prove copies_in(pairs, Gear { teeth: c.driver, pitch: c.pitch }) <= drawers.copies_at(k, c.driver)

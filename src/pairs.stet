@@ -12,7 +12,7 @@ pub fn Pair.copies_of(self, gear: Gear) -> Int {
   Int(@driver == gear.teeth) + Int(@driven == gear.teeth)
 }
 
-// The tooth counts of these pairs, in the same order.
+// The tooth counts of these pairs, with each side in the pairs' order.
 pub fn teeth_in(pairs: [Pair]) -> Train {
   require pairs.size <= max_pairs
   claim result.drivers.size == pairs.size and result.driven.size == pairs.size

@@ -3,12 +3,12 @@ must only panic explicitly
 
 import masks
 import ./aim { Rest, are_in_order, block_size, padding }
-import ./stock { is_rising }
+import ./stock { is_strictly_rising }
 import ./train { Teeth }
 
 // Returns each product of two of these sizes up to a limit, once, smallest first.
 pub fn pair_products(sizes: [Teeth], most: u32) -> List<Rest> {
-  proved require is_rising(sizes) and most < padding
+  proved require is_strictly_rising(sizes) and most < padding
   claim are_in_order(result)
   claim every first in sizes {
     every second in sizes {

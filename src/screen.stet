@@ -11,30 +11,31 @@ import ./window { Window }
 
 pub const block_size = 16
 
-data Fraction { over: u32, under: u32 }
+// One end of the band, as the fraction over / under.
+data Bound { over: u32, under: u32 }
 
 // A numerator or a denominator of one end of the band, before it's rounded.
 type Wide = i128 where 0 <= it < 1 << 96
 
-fn round_down(over: Wide, under: Wide) -> Fraction {
+fn round_down(over: Wide, under: Wide) -> Bound {
   claim result.over * under <= over * result.under
 
   step = max(over, under) / u32.max_value() + 1
-  Fraction { over: u32(over / step), under: u32((under + step - 1) / step) }
+  Bound { over: u32(over / step), under: u32((under + step - 1) / step) }
 }
 
-inline fn is_below(over: u32, under: u32, limit: Fraction) -> Bool {
+inline fn is_below(over: u32, under: u32, limit: Bound) -> Bool {
   u64(over) * limit.under < u64(under) * limit.over
 }
 
 // A train's ratio is driven / drivers, and its speed is drivers / driven.
-pub type Band { least_ratio: Fraction, least_speed: Fraction }
+pub type Band { least_ratio: Bound, least_speed: Bound }
 
 // The band to use until there's a leader.
 pub fn Band.everything() -> Band {
   claim every drivers: Product, driven: Product { result.admits(drivers, driven) }
 
-  zero = Fraction { over: 0, under: 1 }
+  zero = Bound { over: 0, under: 1 }
   Band { least_ratio: zero, least_speed: zero }
 }
 

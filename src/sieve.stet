@@ -1,5 +1,6 @@
 // Searches by screening each train's small side, and splitting the few large products that could go
 // with it into gears. That's quick if the box's products lie close together, as in a large box.
+// It draws on the pooled stock, and leaves it to the contest to turn away trains that don't mesh.
 must only panic explicitly
 
 import ./aim { Aim, Rest, are_in_order, are_padded, block_size, drivers_are_small, padding }
@@ -8,7 +9,7 @@ import ./contest { Contest }
 import ./factors { Factors }
 import ./recent { Recent }
 import ./rests { pair_products }
-import ./stock { are_rising, is_rising }
+import ./stock { are_rising, is_strictly_rising }
 import ./train {
   Pairs, Product, Side, Teeth, Train, equal_shares_are_greatest, is_closer, is_simpler, max_pairs,
   max_teeth, power, same_ratio_is_no_closer,
@@ -24,7 +25,7 @@ pub fn sieve(edit contest: Contest, steps: Size) {
   }
 
   var search = Search {
-    factors: Factors(contest.stock.sizes),
+    factors: Factors(contest.pooled.sizes),
     budget: Budget(steps),
     aim: Aim.everything(contest.wanted),
   }
@@ -36,7 +37,7 @@ pub fn sieve(edit contest: Contest, steps: Size) {
     }
 
     search.pairs = pairs
-    search.most_large = contest.stock.largest_product(pairs) else return
+    search.most_large = contest.pooled.largest_product(pairs) else return
     search.most_small = search.aim.most_small(search.most_large)
     search.screen_sides(edit contest)
     if contest.is_settled_by(pairs) { return }
@@ -69,7 +70,7 @@ spec fn Search.seeks(self, contest: Contest, train: Train) -> Bool {
 
 // Whether the search goes with this contest, and its aim admits every challenger.
 spec fn Search.is_aimed(self, contest: Contest) -> Bool {
-  @factors.sizes == contest.stock.sizes
+  @factors.sizes == contest.pooled.sizes
     and (if contest.leader is some(leader) { leader.drivers.size <= @pairs })
     and every train: Train {
       if contest.has_challenger(train) {
@@ -104,7 +105,7 @@ fn Search.screen_sides(edit self, edit contest: Contest) {
     if @seeks(contest, train) { rests.has(small_side(contest, train).rest().product()) }
   } by {
     // A challenger's gears are all in the box, so its rest was listed.
-    prove @could_be_small(small_side(contest, train)) by { contest.stock.has_both_sides(train) }
+    prove @could_be_small(small_side(contest, train)) by { contest.pooled.has_both_sides(train) }
   }
 
   var recent = Recent(rests.size), promising = List<Product>()
@@ -266,16 +267,16 @@ inline fn Search.try_window(
 
   prove every train: Train {
     if contest.has_challenger(train) {
-      contest.stock.has(train.drivers) and contest.stock.has(train.driven)
+      contest.pooled.has_side(train.drivers) and contest.pooled.has_side(train.driven)
     }
   }
 
   @budget.spend(1)
-  @factors.find_sides(contest.stock, @pairs, near, edit @larges, edit @budget)
+  @factors.find_sides(contest.pooled, @pairs, near, edit @larges, edit @budget)
   if @larges.is_empty() { return true }
 
   only_small = Window { low: small, high: small }
-  @factors.find_sides(contest.stock, @pairs, only_small, edit @smalls, edit @budget)
+  @factors.find_sides(contest.pooled, @pairs, only_small, edit @smalls, edit @budget)
   if @smalls.is_empty() { return false }
   if @enter_all(edit contest) { @follow_leader(contest) }
   true
@@ -384,8 +385,8 @@ fn Search.most_to_win_tie(self, contest: Contest, leader: Train) -> Product {
     }
   }
 
-  smallest = contest.stock.sizes.first() else panic("the leader's gears are in the box")
-  proof contest.stock.teeth_are_at_least(leader.drivers)
+  smallest = contest.pooled.sizes.first() else panic("the leader's gears are in the box")
+  proof contest.pooled.teeth_are_at_least(leader.drivers)
   teeth = min((leader.total_teeth() - @pairs * smallest).ceil_div(@pairs), max_teeth)
   share = Teeth.of(teeth) else panic("the leader has this many pairs")
   prove every train: Train {
@@ -393,8 +394,8 @@ fn Search.most_to_win_tie(self, contest: Contest, leader: Train) -> Product {
       large_side(contest, train).product() <= power(share, @pairs)
     }
   } by {
-    contest.stock.has_both_sides(train)
-    contest.stock.teeth_are_at_least(small_side(contest, train))
+    contest.pooled.has_both_sides(train)
+    contest.pooled.teeth_are_at_least(small_side(contest, train))
     equal_shares_are_greatest(large_side(contest, train), share)
   }
 

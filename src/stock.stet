@@ -1,20 +1,22 @@
-// The gears in the scrap box, and what can be built from them.
+// Tooth counts without their pitches, and the sides that can be made from them.
 must only panic explicitly
 
 import ./train { Pairs, Product, Side, Teeth, Train, max_pairs, max_teeth }
 import ./window { Window }
 
+// The tooth counts of one drawer, or of all the drawers pooled. It knows nothing of what meshes.
 pub type Stock {
-  pub readonly copies: List<Size>,  // how many gears the box has of each size, by their teeth
+  pub readonly copies: List<Size>,  // how many gears it has of each size, by their teeth
   pub readonly sizes: List<Teeth>,  // each size that it has, once, smallest first
   ranks: List<u16>,                 // for each number up to the largest size, how many are smaller
 } where sizes.size <= max_teeth
   claim @copies.size == max_teeth + 1
   claim every size: Teeth { @sizes.has(size) == (@copies[size] > 0) }
-  claim is_rising(@sizes)
+  claim is_strictly_rising(@sizes)
   claim are_ranks(@ranks, @sizes)
 
-pub spec fn is_rising(sizes: [Teeth]) -> Bool {
+// Unlike a side that's rising, these can't have a size twice.
+pub spec fn is_strictly_rising(sizes: [Teeth]) -> Bool {
   every j in 0..sizes.size {
     every i in 0..j { sizes[i] < sizes[j] }
   }
@@ -42,7 +44,7 @@ pub fn Stock.new(gears: [Teeth]) -> Stock {
   var sizes = List<Teeth>()
   sizes.reserve(min(gears.size, largest))
   for size in 1..largest + 1 {
-    invariant is_rising(sizes) and sizes.all(smaller => smaller < size)
+    invariant is_strictly_rising(sizes) and sizes.all(smaller => smaller < size)
     invariant every other: Teeth { sizes.has(other) == (other < size and copies[other] > 0) }
 
     if copies[size] > 0 { sizes.push(Teeth(size)) }
@@ -54,7 +56,7 @@ pub fn Stock.new(gears: [Teeth]) -> Stock {
 
 fn ranks_of(sizes: [Teeth]) -> List<u16> {
   require sizes.size <= max_teeth
-  proved require is_rising(sizes)
+  proved require is_strictly_rising(sizes)
   claim are_ranks(result, sizes)
 
   var ranks = List<u16>()
@@ -70,7 +72,7 @@ pub inline fn Stock.sizes_in(self, window: Window) -> [Teeth] {
     if window.has(size) and @copies[size] > 0 { result.has(size) }
   }
 
-  claim is_rising(result)
+  claim is_strictly_rising(result)
 
   end = min(@rank(Int(window.high) + 1), @sizes.size)
   @sizes[min(@rank(window.low), end)..end]
@@ -80,34 +82,35 @@ inline fn Stock.rank(self, number: Size) -> Size {
   if number < @ranks.size { @ranks[number] } else { @sizes.size }
 }
 
-pub fn Stock.can_build(self, train: Train) -> Bool {
+// Returns whether it has enough of each size for both sides at once. The pairs may still not mesh.
+pub fn Stock.has_train(self, train: Train) -> Bool {
   claim result == every size: Teeth { train.copies_of(size) <= @copies[size] }
 
   train.drivers.gears().all(size => train.copies_of(size) <= @copies[size])
     and train.driven.gears().all(size => train.copies_of(size) <= @copies[size])
 }
 
-pub fn Stock.has(self, side: Side) -> Bool {
+pub fn Stock.has_side(self, side: Side) -> Bool {
   claim result == every size: Teeth { side.copies_of(size) <= @copies[size] }
 
   side.gears().all(size => side.copies_of(size) <= @copies[size])
 }
 
 pub proof fn Stock.has_both_sides(self, train: Train) {
-  require @can_build(train)
-  claim @has(train.drivers) and every gear in train.drivers.gears() { @sizes.has(gear) }
-  claim @has(train.driven) and every gear in train.driven.gears() { @sizes.has(gear) }
+  require @has_train(train)
+  claim @has_side(train.drivers) and every gear in train.drivers.gears() { @sizes.has(gear) }
+  claim @has_side(train.driven) and every gear in train.driven.gears() { @sizes.has(gear) }
 }
 
 pub proof fn Stock.teeth_are_at_least(self, side: Side) {
-  require @has(side), @sizes.size > 0
+  require @has_side(side), @sizes.size > 0
   claim side.gears().sum() >= side.size * @sizes[0]
 }
 
-// Returns the product of this many of the largest gears, or none if the box has too few.
+// Returns the product of this many of the largest gears, or none if the stock has too few.
 pub fn Stock.largest_product(self, gears: Pairs) -> Product? {
   claim every other: Side {
-    if other.size >= gears and other.is_rising() and @has(other) {
+    if other.size >= gears and other.is_rising() and @has_side(other) {
       result is some(most) and (other.size > gears or other.product() <= most)
     }
   }
@@ -124,7 +127,7 @@ pub fn Stock.largest_product(self, gears: Pairs) -> Product? {
       side = side.plus(size)
       if side.size == gears {
         prove every other: Side {
-          if other.size == gears and other.is_rising() and @has(other) {
+          if other.size == gears and other.is_rising() and @has_side(other) {
             other.product() <= side.product()
           }
         } by {
@@ -136,7 +139,7 @@ pub fn Stock.largest_product(self, gears: Pairs) -> Product? {
     }
 
     prove every other: Side {
-      if other.is_rising() and @has(other) { from_top(other, side.size) < size }
+      if other.is_rising() and @has_side(other) { from_top(other, side.size) < size }
     } by {
       prove other.copies_of(size) <= @copies[size]
       prove from_top(other, before.size) <= size
@@ -146,11 +149,11 @@ pub fn Stock.largest_product(self, gears: Pairs) -> Product? {
   none
 }
 
-// Whether no side in the box has larger gears than these, which are listed largest first, or any
+// Whether no side in the stock has larger gears than these, which are listed largest first, or any
 // further gear that's above `next`.
 spec fn Stock.are_largest(self, taken: Side, next: Int) -> Bool {
   every other: Side {
-    if other.is_rising() and @has(other) {
+    if other.is_rising() and @has_side(other) {
       from_top(other, taken.size) <= next
         and every place, gear in taken.gears() { from_top(other, place) <= gear }
     }
@@ -180,7 +183,7 @@ proof fn product_is_no_more(other: Side, taken: Side) {
 
 // Whether a search of this window has to come up with this side.
 pub spec fn Stock.offers(self, side: Side, window: Window) -> Bool {
-  side.is_rising() and @has(side) and window.has(side.product())
+  side.is_rising() and @has_side(side) and window.has(side.product())
 }
 
 pub spec fn are_rising(sides: [Side], gears: Int) -> Bool {
@@ -206,7 +209,7 @@ pub type Origin = own | foreign
 // Whether this side is one of the shorter ones, with one more gear from this stock.
 pub spec fn Stock.makes(self, shorter: [Side], origin: Origin, side: Side) -> Bool {
   side.size > 0 and side.is_rising() and match origin {
-    :own => @has(side) and shorter.has(side.rest())
+    :own => @has_side(side) and shorter.has(side.rest())
     :foreign => any at, gear in side.gears() { @copies[gear] > 0 and shorter.has(side.without(at)) }
   }
 }

@@ -1,12 +1,12 @@
 import ./helpers { train_of }
 
-test "a train can't use more copies than the box has, counting both of its sides" {
+test "a train can't use more copies than the stock has, counting both of its sides" {
   stock = Stock([20, 30, 20, 40])
-  expect stock.can_build(train_of([20], [20]))
-  expect stock.can_build(train_of([20, 20], [30, 40]))
-  expect not stock.can_build(train_of([30], [30]))
-  expect not stock.can_build(train_of([20, 20], [20, 40]))
-  expect not stock.can_build(train_of([20], [50]))
+  expect stock.has_train(train_of([20], [20]))
+  expect stock.has_train(train_of([20, 20], [30, 40]))
+  expect not stock.has_train(train_of([30], [30]))
+  expect not stock.has_train(train_of([20, 20], [20, 40]))
+  expect not stock.has_train(train_of([20], [50]))
 }
 
 fn sides_of(gears: [Teeth], size: Int) -> List<List<Teeth>> {
@@ -31,7 +31,7 @@ test "a side of another pitch can take any size, and stays in rising order" {
   expect sides.map(side => copy side.gears()) == [[2, 5, 8], [5, 5, 8], [5, 7, 8], [5, 8, 9]]
 }
 
-test "the largest product only uses the copies that the box has" {
+test "the largest product only uses the copies that the stock has" {
   stock = Stock([7, 100, 3, 100])
   expect stock.largest_product(2) == 10_000
   expect stock.largest_product(3) == 70_000

@@ -74,6 +74,7 @@ pub fn Side.including(self, gear: Teeth) -> Side {
   @plus(gear)
 }
 
+// Whether no gear is smaller than the one before. Equal sizes are allowed.
 pub spec fn Side.is_rising(self) -> Bool {
   (@size < 2 or @slots[0] <= @slots[1]) and (@size < 3 or @slots[1] <= @slots[2])
 }
@@ -212,7 +213,9 @@ pub fn Side.orders(self) -> List<Side> {
   orders
 }
 
-// Each driver turns the driven gear at the same position.
+// A train's tooth counts, which are all that its timing depends on. It doesn't say which driver
+// turns which driven gear: the searches keep each side in rising order, and `Drawers.arrange` pairs
+// them up later.
 pub data Train { drivers: Side, driven: Side }
 
 // Whether it has one to three drivers, and a driven gear for each.
