@@ -7,15 +7,16 @@ import cli
 import io
 import system
 import ./alone { alone_in }
+import ./box { read_box }
 import ./fraction { Fraction }
 import ./gear { Gear }
 import ./period
+import ./refusal { Refusal, refuse }
 import ./report
 import ./search
 import ./train { Ratio }
 import ./turning { Way, reversal_for }
 import ./usual_command
-import ./words
 
 // Picks up to three pairs of gears from a scrap box, so that an ornament turns once in a period.
 // A TIME is moon, pregnancy, term, or amounts in s, m, h, d and w, such as 29d12h44m or 1/3h.
@@ -43,10 +44,6 @@ Options is cli.Cli {
   gears as "GEAR"
 }
 
-type Refusal { message: Text }
-
-fn refuse(take message: Text) -> never { fail Refusal { message } }
-
 // Whether the motor's turns take just as long as the ornament's should.
 spec fn is_ratio_of(ratio: Ratio, motor: Fraction, wanted: Fraction) -> Bool {
   ratio.motor * motor.over.value() * wanted.under.value()
@@ -66,6 +63,8 @@ fn wanted_ratio(motor: Fraction, wanted: Fraction) -> Ratio {
   Ratio { motor: over, ornament: under }
 }
 
+// This takes a way to read the gears, and not the gears, so that the times are checked first. A bad
+// time is then reported ahead of a bad gear, and without waiting for a box file that's a pipe.
 fn answer(
   motor_text: Str,
   period_text: Str,
@@ -74,10 +73,10 @@ fn answer(
 ) -> Text {
   // The answer is the report for the two times that were typed, and the way that was asked for.
   claim if succeeds {
-    last report_best(_, turn, wanted_turn, way) returned text
+    last report_best(_, motor_time, wanted_time, way) returned text
       and result == text
-      and period.read_motor(motor_text) returned turn
-      and period.read_period(period_text) returned wanted_turn
+      and period.read_motor(motor_text) returned motor_time
+      and period.read_period(period_text) returned wanted_time
   }
 
   motor = period.read_motor(motor_text) catch problem {
@@ -133,36 +132,11 @@ fn answer_command_line() -> Text {
 
   options = cli.read<Options>("gears")
   way = options.turn.map(word => read_way(word))
-  answer(options.motor, options.period, way, () => read_box(options))
+  answer(options.motor, options.period, way, () => read_box(options.gears, options.boxes))
 }
 
 fn read_way(word: Str) -> Way {
   Way.from_name(word.lower_ascii()) else refuse("--turn has to be same or opposite")
-}
-
-fn read_box(options: Options) -> List<Gear> {
-  var gears = options.gears.map(word => words.read_gear(word)) catch bad { refuse(bad.message) }
-  refuse_repeats(options.boxes)
-  for file in options.boxes { gears.append(read_box_file(file)) }
-  gears
-}
-
-// Only the spellings are compared, so two names for one file count as two files.
-fn refuse_repeats(files: [cli.File]) {
-  var names = Set<Text>()
-  for file in files {
-    if names.has(file.text()) {
-      refuse("--box {file.text()} is given twice, which would count its gears twice")
-    }
-
-    names.add(file.text())
-  }
-}
-
-fn read_box_file(file: cli.File) -> List<Gear> {
-  // A reader is used so that the file can be a pipe.
-  contents = io.reader(file.path()).read_all() catch e { refuse("can't read {e.unquoted()}") }
-  words.read_lines(contents) catch bad { refuse("{file.text()}, {bad.message}") }
 }
 
 fn main() -> u8 {

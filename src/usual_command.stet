@@ -7,8 +7,9 @@ import ./train { Teeth }
 
 pub data Command { motor: Text, period: Text, gears: List<Gear> }
 
-// Returns none unless the arguments are just tooth counts, and both options with their values as
-// separate words. As in std/cli, the last use of an option counts.
+// Returns none unless the arguments are just unmarked gears, --motor and --period, with each
+// option's value as a separate word. So --box and --turn are left to std/cli. As there, the last
+// use of an option counts.
 pub fn read() -> Command? {
   words = Env.args()
   var motor: Text? = none, period: Text? = none, gears = List<Gear>(), at: Size = 0
