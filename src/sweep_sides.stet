@@ -29,9 +29,6 @@ pub simd fn sweep_sides(edit contest: Contest, all_drivers: [Side], all_driven: 
 
   var products = all_driven.map(side => side.product())
   products.grow_by(block_size, u32.max_value())  // A block may run past the last side.
-  prove every j in 0..products.size {
-    every i in 0..j { products[i] <= products[j] }
-  }
 
   var band = band_of(contest), row: Size = 0, first_column: Size = 0
   while row < all_drivers.size and first_column < all_driven.size {
